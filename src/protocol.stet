@@ -1,0 +1,23 @@
+// The names and numbers that all the nodes share.
+
+// These are the controllers' names. Either of them may be in command.
+pub type ControllerId = primary | standby
+
+// A numbered term of office. The first is 1, and 0 means that there hasn't been one yet.
+pub type Epoch = Int where it >= 0
+
+// Marks what a controller sends while it's in command. It counts its beats from 1 in each epoch, so
+// a receiver can tell news from a message that's late or repeated.
+pub data Stamp { epoch: Epoch = 0, beat: Size = 0 }
+
+pub fn Stamp.is_after(self, other: Stamp) -> Bool {
+  claim result == ((@epoch, @beat) > (other.epoch, other.beat))
+
+  @epoch > other.epoch or (@epoch == other.epoch and @beat > other.beat)
+}
+
+// The time since a run began. A node only ever compares it with its own earlier readings.
+pub type Time = Duration
+
+// How long the controller in command may be silent before the others give up on it.
+pub const silence_limit = 5s

@@ -1,0 +1,54 @@
+// The witness decides which controller is in command, by granting epochs.
+import ./protocol { ControllerId, Epoch, Stamp, Time, silence_limit }
+
+// The newest epoch and the controller that it went to. This is all that the witness keeps on disk.
+pub data Term { epoch: Epoch = 0, holder: ControllerId? = none }
+
+pub type Witness {
+  pub readonly term: Term = Term {},
+  // The term's holder can't be replaced before this time.
+  pub readonly protected_until: Time = 0s,
+  pub readonly last_renewal: Stamp = Stamp {},
+}
+  // Epochs only go up, and an epoch never changes hands.
+  claim every method { @term == old @term or @term.epoch > old @term.epoch }
+
+pub fn Witness.new() -> Witness { Witness {} }
+
+// Forgets all but the term. Its holder may be alive, and gets a full period in which to say so.
+pub fn Witness.restart(edit self, now: Time) {
+  claim @term == old @term
+
+  self = Witness { term: @term, protected_until: now + silence_limit }
+}
+
+// Grants the epoch if it's new and the last one's holder has gone silent. Returns whether the
+// candidate holds the newest epoch, so a candidate whose vote was lost can simply ask again.
+pub fn Witness.consider(edit self, candidate: ControllerId, wanted: Epoch, now: Time) -> Bool {
+  claim if wanted > old @term.epoch and now >= old @protected_until {
+    @term == Term { epoch: wanted, holder: candidate } and @protected_until == now + silence_limit
+  } else {
+    self == old self
+  }
+
+  claim result == (@term.holder == candidate)
+
+  if wanted > @term.epoch and now >= @protected_until {
+    @term = Term { epoch: wanted, holder: candidate }
+    @protected_until = now + silence_limit
+  }
+
+  @term.holder == candidate
+}
+
+// Notes that the holder is alive. Only a beat that's new counts, or else echoes of a dead
+// controller could keep its partner out of command.
+pub fn Witness.renew(edit self, stamp: Stamp, now: Time) {
+  claim @term == old @term
+  claim if not stamp.is_after(old @last_renewal) or stamp.epoch != @term.epoch { self == old self }
+
+  if stamp.epoch == @term.epoch and stamp.is_after(@last_renewal) {
+    @last_renewal = stamp
+    @protected_until = now + silence_limit
+  }
+}
