@@ -3,6 +3,11 @@
 // These are the controllers' names. Either of them may be in command.
 pub type ControllerId = primary | standby
 
+// The tank has two cooling jackets, with a valve for each.
+pub type ValveId = upper | lower
+
+pub type Position = open | shut
+
 // A numbered term of office. The first is 1, and 0 means that there hasn't been one yet.
 pub type Epoch = Int where it >= 0
 

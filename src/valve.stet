@@ -1,0 +1,43 @@
+// A cooling valve. It fences off a replaced controller by remembering the newest epoch it has seen.
+import ./protocol { Position, Stamp }
+
+// What a valve did with an order.
+pub type Verdict =
+  | obeyed
+  | ignored  // The order is a repeat, or a later one from its epoch has overtaken it.
+  | refused  // The order is from a replaced controller.
+
+pub type Valve {
+  // The stamp of the last order that it obeyed. This is all that a valve keeps on disk.
+  pub readonly newest: Stamp = Stamp {},
+  pub readonly position: Position = :shut,
+}
+  claim every method { not (old @newest).is_after(@newest) }
+
+pub fn Valve.new() -> Valve { Valve {} }
+
+// A spring shuts the valve when it loses power.
+pub fn Valve.restart(edit self) {
+  claim @newest == old @newest and @position == :shut
+
+  self = Valve { newest: @newest }
+}
+
+pub fn Valve.receive(edit self, stamp: Stamp, position: Position) -> Verdict {
+  // It remembers every epoch that it sees, and refuses exactly the older ones.
+  claim @newest.epoch == max(old @newest.epoch, stamp.epoch)
+  claim (result == :refused) == (stamp.epoch < old @newest.epoch)
+
+  // It obeys every order that's news, and nothing else moves it.
+  claim (result == :obeyed) == stamp.is_after(old @newest)
+  claim if result == :obeyed {
+    @newest == stamp and @position == position
+  } else {
+    self == old self
+  }
+
+  if stamp.epoch < @newest.epoch { return :refused }
+  if not stamp.is_after(@newest) { return :ignored }
+  self = Valve { newest: stamp, position }
+  :obeyed
+}
