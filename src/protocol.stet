@@ -26,3 +26,20 @@ pub type Time = Duration
 
 // How long the controller in command may be silent before the others give up on it.
 pub const silence_limit = 5s
+
+// How often each controller acts.
+pub const beat_interval = 1s
+
+pub data Order { from: ControllerId, to: ValveId, stamp: Stamp, position: Position }
+
+pub type Message =
+  // A controller asks the witness for an epoch, and gets a vote or a denial.
+  | request(from: ControllerId, wanted: Epoch)
+  | vote(to: ControllerId, epoch: Epoch)
+  | denial(to: ControllerId, newest: Epoch)
+  // The controller in command tells its partner, and the witness, that it's still at work.
+  | heartbeat(from: ControllerId, stamp: Stamp)
+  | renewal(from: ControllerId, stamp: Stamp)
+  // A valve answers every order with the stamp of the last one that it obeyed.
+  | order(Order)
+  | receipt(from: ValveId, to: ControllerId, newest: Stamp)

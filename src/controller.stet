@@ -1,0 +1,135 @@
+// A temperature controller. The primary and the standby follow the same rules, except that the
+// primary asks for the very first epoch without waiting.
+import ./protocol {
+  ControllerId, Epoch, Message, Order, Position, Stamp, Time, silence_limit, beat_interval,
+}
+import ./thermostat { Celsius }
+
+// How many beats in a row may go unanswered before the valves count as out of reach.
+const max_unanswered_beats = silence_limit / beat_interval
+
+pub data Watch {
+  asks_from: Time,  // when to start asking for a vote, unless the partner is heard first
+  last_heartbeat: Stamp = Stamp {},
+}
+
+pub data Command {
+  beat: Size = 0,
+  answered_beat: Size = 0,  // the latest that any valve has obeyed
+  position: Position = :shut,
+}
+
+pub type Role = watching(Watch) | commanding(Command)
+
+pub type Controller {
+  pub readonly id: ControllerId,
+  // The newest epoch that it knows of, which is its own while it's in command. This is all that a
+  // controller keeps on disk.
+  pub readonly epoch: Epoch,
+  pub readonly role: Role,
+}
+  claim every method { @id == old @id and @epoch >= old @epoch }
+
+pub fn Controller.new(id: ControllerId) -> Controller {
+  claim result.id == id and result.epoch == 0 and not result.is_in_command()
+
+  asks_from = if id == :primary { 0s } else { silence_limit }
+  Controller { id, epoch: 0, role: :watching(Watch { asks_from }) }
+}
+
+pub fn Controller.is_in_command(self) -> Bool { @role is :commanding(_) }
+
+fn watching_from(now: Time) -> Role { :watching(Watch { asks_from: now + silence_limit }) }
+
+// It never resumes an epoch, since it has forgotten which beats it used.
+pub fn Controller.restart(edit self, now: Time) {
+  claim @epoch == old @epoch and not @is_in_command()
+
+  @role = watching_from(now)
+}
+
+// Runs once every beat, and returns the messages to send.
+pub fn Controller.tick(edit self, temperature: Celsius, now: Time) -> List<Message> {
+  // The passing of time never puts it in command.
+  claim @epoch == old @epoch and @is_in_command() == (old self).is_in_command()
+  claim every message in result { @may_send(message) }
+
+  match edit @role {
+    :watching(watch) => if now >= watch.asks_from { [:request(@id, @epoch + 1)] } else { [] }
+    :commanding(command) => {
+      command.beat += 1
+      command.position = thermostat.next_position(command.position, temperature)
+      command.messages(@id, @epoch)
+    }
+  }
+}
+
+// Only a controller in command gives orders, and they carry its name and its epoch.
+pub spec fn Controller.may_send(self, message: Message) -> Bool {
+  match message {
+    :request(from, _) => from == @id
+    :order(Order { from, stamp, .. }) | :heartbeat(from, stamp) | :renewal(from, stamp) =>
+      @is_in_command() and from == @id and stamp.epoch == @epoch
+    :vote(_, _) | :denial(_, _) | :receipt(_, _, _) => false
+  }
+}
+
+// Orders go out on every beat, so none has to be retried. A controller that no valve answers keeps
+// trying them, but falls silent toward the others, so that its partner can have a turn.
+fn Command.messages(self, from: ControllerId, epoch: Epoch) -> List<Message> {
+  stamp = Stamp { epoch, beat: @beat }
+  var messages: List<Message> = [
+    :order(Order { from, to: :upper, stamp, position: @position }),
+    :order(Order { from, to: :lower, stamp, position: @position }),
+  ]
+
+  if @beat - @answered_beat <= max_unanswered_beats {
+    messages.push(:heartbeat(from, stamp))
+    messages.push(:renewal(from, stamp))
+  }
+
+  messages
+}
+
+// This is the only way into command.
+pub fn Controller.receive_vote(edit self, epoch: Epoch) {
+  claim if epoch > old @epoch { @is_in_command() and @epoch == epoch } else { self == old self }
+
+  if epoch > @epoch {
+    @epoch = epoch
+    @role = :commanding(Command {})
+  }
+}
+
+// Learns of an epoch, from a denial or any other message. A newer one ends its command.
+pub fn Controller.learn_epoch(edit self, epoch: Epoch, now: Time) {
+  claim @has_learned(old self, epoch)
+
+  if epoch <= @epoch { return }
+  @epoch = epoch
+  if @is_in_command() { @role = watching_from(now) }
+}
+
+pub spec fn Controller.has_learned(self, before: Controller, epoch: Epoch) -> Bool {
+  @epoch == max(before.epoch, epoch)
+    and @is_in_command() == (before.is_in_command() and epoch <= before.epoch)
+}
+
+// Only a beat that's new counts, or else echoes of a dead partner could put off the takeover.
+pub fn Controller.receive_heartbeat(edit self, stamp: Stamp, now: Time) {
+  claim @has_learned(old self, stamp.epoch)
+
+  @learn_epoch(stamp.epoch, now)
+  if @role is :watching(watch) and stamp.epoch == @epoch and stamp.is_after(watch.last_heartbeat) {
+    @role = :watching(Watch { asks_from: now + silence_limit, last_heartbeat: stamp })
+  }
+}
+
+pub fn Controller.receive_receipt(edit self, newest: Stamp, now: Time) {
+  claim @has_learned(old self, newest.epoch)
+
+  @learn_epoch(newest.epoch, now)
+  if newest.epoch == @epoch and edit @role is :commanding(command) {
+    command.answered_beat = max(command.answered_beat, newest.beat)
+  }
+}

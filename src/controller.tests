@@ -1,0 +1,97 @@
+const warm = 19.0
+const cold = 17.0
+
+fn primary_in_epoch_1() -> Controller {
+  var controller = Controller.new(:primary)
+  controller.receive_vote(1)
+  controller
+}
+
+fn orders(beat: Size, position: Position) -> List<Message> {
+  stamp = Stamp { epoch: 1, beat }
+  [
+    :order(Order { from: :primary, to: :upper, stamp, position }),
+    :order(Order { from: :primary, to: :lower, stamp, position }),
+  ]
+}
+
+fn full_beat(beat: Size, position: Position) -> List<Message> {
+  stamp = Stamp { epoch: 1, beat }
+  signs_of_life: List<Message> = [:heartbeat(:primary, stamp), :renewal(:primary, stamp)]
+  orders(beat, position) + signs_of_life
+}
+
+test "at first, the primary asks at once and the standby waits" {
+  var primary = Controller.new(:primary), standby = Controller.new(:standby)
+  expect primary.tick(warm, 0s) == [:request(:primary, 1)]
+  expect standby.tick(warm, 4s) == []
+  expect standby.tick(warm, 5s) == [:request(:standby, 1)]
+}
+
+test "however long its partner is silent, it only asks" {
+  var standby = Controller.new(:standby)
+  standby.receive_heartbeat(Stamp { epoch: 1, beat: 1 }, 10s)
+  expect standby.tick(warm, 14s) == []
+  for hours in 0..100 {
+    expect standby.tick(warm, 15s + 1h * hours) == [:request(:standby, 2)]
+  }
+}
+
+test "a late, repeated or replaced partner's heartbeat doesn't put off its request" {
+  var standby = Controller.new(:standby)
+  standby.receive_heartbeat(Stamp { epoch: 2, beat: 7 }, 10s)
+  (epoch, beat) = each((2, 7), (2, 6), (1, 99))
+  standby.receive_heartbeat(Stamp { epoch, beat }, 14s)
+  expect standby.tick(warm, 15s) == [:request(:standby, 3)]
+}
+
+test "after a denial, it asks for the epoch after the newest" {
+  var standby = Controller.new(:standby)
+  standby.learn_epoch(7, 5s)
+  expect standby.tick(warm, 6s) == [:request(:standby, 8)]
+}
+
+test "in command, it orders both valves by the temperature" {
+  var primary = primary_in_epoch_1()
+  expect primary.tick(warm, 1s) == full_beat(1, :open)
+  expect primary.tick(18.0, 2s) == full_beat(2, :open)
+  expect primary.tick(cold, 3s) == full_beat(3, :shut)
+}
+
+test "a repeated vote doesn't start the beats again" {
+  var primary = primary_in_epoch_1()
+  _ = primary.tick(warm, 1s)
+  primary.receive_vote(1)
+  expect primary.tick(warm, 2s) == full_beat(2, :open)
+}
+
+test "word of a newer epoch ends its command, wherever it comes from" {
+  var primary = primary_in_epoch_1()
+  match each(0..3) {
+    0 => primary.learn_epoch(2, 10s)
+    1 => primary.receive_heartbeat(Stamp { epoch: 2, beat: 1 }, 10s)
+    else => primary.receive_receipt(Stamp { epoch: 2, beat: 1 }, 10s)
+  }
+
+  expect not primary.is_in_command()
+  expect primary.tick(warm, 14s) == []
+}
+
+test "after a restart, it needs a vote for a new epoch" {
+  var primary = primary_in_epoch_1()
+  primary.restart(10s)
+  primary.receive_vote(1)
+  expect primary.tick(warm, 14s) == []
+  expect primary.tick(warm, 15s) == [:request(:primary, 2)]
+}
+
+test "it stops its heartbeats while no valve answers" {
+  var primary = primary_in_epoch_1()
+  for beat in 1..=5 {
+    expect primary.tick(warm, 1s * beat) == full_beat(beat, :open)
+  }
+
+  expect primary.tick(warm, 6s) == orders(6, :open)
+  primary.receive_receipt(Stamp { epoch: 1, beat: 6 }, 6s)
+  expect primary.tick(warm, 7s) == full_beat(7, :open)
+}
