@@ -43,3 +43,28 @@ pub type Message =
   // A valve answers every order with the stamp of the last one that it obeyed.
   | order(Order)
   | receipt(from: ValveId, to: ControllerId, newest: Stamp)
+
+pub type Node = controller(ControllerId) | witness | valve(ValveId)
+
+pub const nodes: List<Node> = [
+  :controller(:primary),
+  :controller(:standby),
+  :witness,
+  :valve(:upper),
+  :valve(:lower),
+]
+
+pub fn ControllerId.partner(self) -> ControllerId {
+  if self == :primary { :standby } else { :primary }
+}
+
+// Returns the sender and the recipient.
+pub fn Message.route(self) -> (Node, Node) {
+  match self {
+    :request(from, _) | :renewal(from, _) => (:controller(from), :witness)
+    :vote(to, _) | :denial(to, _) => (:witness, :controller(to))
+    :heartbeat(from, _) => (:controller(from), :controller(from.partner()))
+    :order(order) => (:controller(order.from), :valve(order.to))
+    :receipt(from, to, _) => (:valve(from), :controller(to))
+  }
+}

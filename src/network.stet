@@ -1,0 +1,100 @@
+// A simulated network. It loses, delays and repeats messages, but never makes one up.
+import random
+import ./protocol { Message, Node, Time }
+
+pub type Percent = Int where 0 <= it <= 100, "must be from 0 to 100"
+
+// How long a message takes if it isn't delayed.
+const min_latency = 1ms
+const max_latency = 50ms
+
+pub data Conditions {
+  loss: Percent = 0,
+  repeat: Percent = 0,
+  delay: Percent = 0,
+  max_delay: Duration = 0s,  // the most that a delay adds to the usual latency
+} where max_delay >= 0s
+
+// How many messages met each fate. `lost` includes those that ran into a cut link.
+pub data Traffic { sent: Size = 0, lost: Size = 0, delayed: Size = 0, repeated: Size = 0 }
+
+data Packet { arrives: Time, message: Message }
+
+fn arrives_before(a: Packet, b: Packet) -> Bool { a.arrives < b.arrives }
+
+pub type Network {
+  pub conditions: Conditions,
+  pub readonly traffic: Traffic = Traffic {},
+  // Every message that was ever sent. Only the proofs keep this.
+  pub readonly history: ProofOnly<List<Message>> = proof_only([]),
+  in_flight: Heap<Packet> = Heap(),
+  cut_links: Set<(Node, Node)> = Set(),  // Each is here in both directions.
+  rng: random.Rng,
+}
+  claim every packet in @in_flight.items() { @history.has(packet.message) }
+
+pub fn Network.new(conditions: Conditions, take rng: random.Rng) -> Network {
+  claim result.history.is_empty()
+
+  Network { conditions, rng }
+}
+
+pub fn Network.send(edit self, message: Message, now: Time) {
+  claim @history == old @history + [message]
+
+  @history = proof_only(@history + [message])
+  @traffic.sent += 1
+  if @happens(@conditions.loss) {
+    @traffic.lost += 1
+    return
+  }
+
+  @launch(message, now)
+  if @happens(@conditions.repeat) {
+    @traffic.repeated += 1
+    @launch(message, now)
+  }
+}
+
+fn Network.happens(edit self, chance: Percent) -> Bool { @rng.below(100) < chance }
+
+fn Network.launch(edit self, message: Message, now: Time) {
+  proved require @history.has(message)
+
+  var arrives = now + 1ms * @rng.between(min_latency.ms(), max_latency.ms())
+  if @happens(@conditions.delay) {
+    @traffic.delayed += 1
+    arrives += 1ms * @rng.between(0, @conditions.max_delay.ms())
+  }
+
+  @in_flight.push(Packet { arrives, message }, arrives_before)
+}
+
+pub fn Network.next_arrival(self) -> Time? { @in_flight.peek()?.arrives }
+
+// Takes the message that arrives next. Returns none if there isn't one, or if its link is cut.
+pub fn Network.receive(edit self) -> Message? {
+  claim @history == old @history
+  claim if result is some(message) { @history.has(message) }
+
+  packet = try @in_flight.pop(arrives_before)
+  if @cut_links.has(packet.message.route()) {
+    @traffic.lost += 1
+    return none
+  }
+
+  packet.message
+}
+
+pub fn Network.cut(edit self, a: Node, b: Node) {
+  claim @history == old @history
+
+  @cut_links.extend([(a, b), (b, a)])
+}
+
+pub fn Network.mend(edit self, a: Node, b: Node) {
+  claim @history == old @history
+
+  @cut_links.swap_remove((a, b))
+  @cut_links.swap_remove((b, a))
+}
