@@ -56,6 +56,16 @@ pub fn Network.send(edit self, message: Message, now: Time) {
   }
 }
 
+pub fn Network.send_all(edit self, messages: [Message], now: Time) {
+  claim @history == old @history + messages
+
+  for at, message in messages {
+    invariant @history == old @history + messages[..at]
+
+    @send(message, now)
+  }
+}
+
 fn Network.happens(edit self, chance: Percent) -> Bool { @rng.below(100) < chance }
 
 fn Network.launch(edit self, message: Message, now: Time) {

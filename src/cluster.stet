@@ -1,0 +1,164 @@
+// The five nodes and the network between them. The claims here hold after any sequence of beats,
+// deliveries, crashes and cuts, at any times.
+//
+// A node handles a message in one step, as if it wrote its disk and only then replied. A crash
+// between the two is the same as a lost reply and then a crash.
+import random
+import ./controller { Controller }
+import ./network { Conditions, Network }
+import ./protocol { ControllerId, Epoch, Message, Node, Order, Time, ValveId }
+import ./thermostat { Celsius }
+import ./valve { Valve, Verdict }
+import ./witness { Term, Witness }
+
+pub type Cluster {
+  pub readonly controllers: [Controller; 2],
+  pub readonly witness: Witness,
+  pub readonly valves: [Valve; 2],
+  pub readonly network: Network,
+  down: Set<Node> = Set(),
+}
+  claim @controllers[0].id == :primary and @controllers[1].id == :standby
+
+  // A controller is only in command of an epoch that the witness voted it.
+  claim every controller in @controllers {
+    if controller.is_in_command() { @network.history.has(:vote(controller.id, controller.epoch)) }
+  }
+
+  // The same goes for every order that was ever sent.
+  claim every message in @network.history {
+    if message is :order(order) { @network.history.has(:vote(order.from, order.stamp.epoch)) }
+  }
+
+  // No epoch was ever voted to both controllers.
+  claim every a in @network.history {
+    every b in @network.history { not is_double_vote(a, b) }
+  }
+
+  // The witness's disk accounts for every vote, which is what keeps the next one from clashing.
+  claim every message in @network.history {
+    if message is :vote(to, epoch) {
+      epoch < @witness.term.epoch or @witness.term == Term { epoch, holder: to }
+    }
+  }
+
+  // Nothing, not even a crash, sets the witness or a valve back to an older epoch.
+  claim every method {
+    @witness.term.epoch >= old @witness.term.epoch
+      and @valves[0].newest.epoch >= old @valves[0].newest.epoch
+      and @valves[1].newest.epoch >= old @valves[1].newest.epoch
+  }
+
+spec fn is_double_vote(a: Message, b: Message) -> Bool {
+  a is :vote(:primary, first) and b is :vote(:standby, second) and first == second
+}
+
+// What came of a message, if it was anything that an onlooker would notice.
+pub type Effect =
+  | granted(to: ControllerId, epoch: Epoch)
+  | took_command(ControllerId, epoch: Epoch)
+  | stepped_down(ControllerId, newer: Epoch)
+  | judged(Order, Verdict)
+
+pub data Delivery { message: Message, effect: Effect? }
+
+pub fn Cluster.new(conditions: Conditions, take rng: random.Rng) -> Cluster {
+  Cluster {
+    controllers: [Controller.new(:primary), Controller.new(:standby)],
+    witness: Witness.new(),
+    valves: [Valve.new(), Valve.new()],
+    network: Network.new(conditions, rng),
+  }
+}
+
+pub fn Cluster.controller(self, id: ControllerId) -> Controller { @controllers[Int(id)] }
+pub fn Cluster.valve(self, id: ValveId) -> Valve { @valves[Int(id)] }
+pub fn Cluster.is_running(self, node: Node) -> Bool { not @down.has(node) }
+
+// Runs one beat of a controller, which reads the temperature from a probe of its own.
+pub fn Cluster.tick(edit self, id: ControllerId, temperature: Celsius, now: Time) {
+  if not @is_running(:controller(id)) { return }
+  messages = @controllers[Int(id)].tick(temperature, now)
+  @network.send_all(messages, now)
+}
+
+// Hands the next message to its recipient. Returns none if it doesn't get there.
+pub fn Cluster.deliver(edit self, now: Time) -> Delivery? {
+  // A valve remembers the epoch of each order that reaches it, and an older one doesn't move it.
+  claim if result is some(Delivery { message: :order(order), .. }) {
+    @valve(order.to).newest.epoch >= order.stamp.epoch
+      and if order.stamp.epoch < (old self).valve(order.to).newest.epoch { @valves == old @valves }
+  }
+
+  // Nothing but an order moves a valve.
+  claim result is some(Delivery { message: :order(_), .. }) or @valves == old @valves
+
+  message = try @network.receive()
+  (_, recipient) = message.route()
+  if not @is_running(recipient) { return none }
+  Delivery { message, effect: @handle(message, now) }
+}
+
+fn Cluster.handle(edit self, message: Message, now: Time) -> Effect? {
+  proved require @network.history.has(message)
+
+  before = @controllers
+  match message {
+    :request(from, wanted) => return @handle_request(from, wanted, now)
+    :order(order) => return @handle_order(order, now)
+    :renewal(_, stamp) => @witness.renew(stamp, now)
+    :vote(to, epoch) => @controllers[Int(to)].receive_vote(epoch)
+    :denial(to, newest) => @controllers[Int(to)].learn_epoch(newest, now)
+    :heartbeat(from, stamp) => @controllers[Int(from.partner())].receive_heartbeat(stamp, now)
+    :receipt(_, to, newest) => @controllers[Int(to)].receive_receipt(newest, now)
+  }
+
+  change_of_command(before[0], @controllers[0]) else change_of_command(before[1], @controllers[1])
+}
+
+fn Cluster.handle_request(edit self, from: ControllerId, wanted: Epoch, now: Time) -> Effect? {
+  before = @witness.term.epoch
+  is_holder = @witness.consider(from, wanted, now)
+  epoch = @witness.term.epoch
+  @network.send(if is_holder { :vote(from, epoch) } else { :denial(from, epoch) }, now)
+  if epoch > before { :granted(from, epoch) } else { none }
+}
+
+fn Cluster.handle_order(edit self, order: Order, now: Time) -> Effect {
+  verdict = @valves[Int(order.to)].receive(order.stamp, order.position)
+  @network.send(:receipt(order.to, order.from, @valves[Int(order.to)].newest), now)
+  :judged(order, verdict)
+}
+
+fn change_of_command(before: Controller, after: Controller) -> Effect? {
+  if after.epoch == before.epoch { return none }
+  if after.is_in_command() { return :took_command(after.id, after.epoch) }
+  if before.is_in_command() { :stepped_down(after.id, after.epoch) } else { none }
+}
+
+// The node loses its memory, and hears nothing until it restarts.
+pub fn Cluster.crash(edit self, node: Node, now: Time) {
+  @restart(node, now)
+  @down.add(node)
+}
+
+// Starts the node afresh from its disk, whether it was down or running.
+pub fn Cluster.restart(edit self, node: Node, now: Time) {
+  @down.swap_remove(node)
+  match node {
+    :controller(id) => @controllers[Int(id)].restart(now)
+    :witness => @witness.restart(now)
+    :valve(id) => @valves[Int(id)].restart()
+  }
+}
+
+pub fn Cluster.cut(edit self, a: Node, b: Node) { @network.cut(a, b) }
+pub fn Cluster.mend(edit self, a: Node, b: Node) { @network.mend(a, b) }
+
+// The harm that all this prevents: the two controllers never share an epoch, so a valve can always
+// tell which of them has been replaced.
+pub proof fn no_epoch_has_two_commanders(cluster: Cluster, a: Order, b: Order) {
+  require cluster.network.history.has(:order(a)), cluster.network.history.has(:order(b))
+
+  claim if a.stamp.epoch == b.stamp.epoch { a.from == b.from }
+}
