@@ -76,11 +76,13 @@ pub fn Cluster.valve(self, id: ValveId) -> Valve { @valves[Int(id)] }
 pub fn Cluster.is_running(self, node: Node) -> Bool { not @down.has(node) }
 
 // Runs one beat of a controller, which reads the temperature from a probe of its own.
-pub fn Cluster.tick(edit self, id: ControllerId, temperature: Celsius, now: Time) {
+pub fn Cluster.tick_controller(edit self, id: ControllerId, temperature: Celsius, now: Time) {
   if not @is_running(:controller(id)) { return }
   messages = @controllers[Int(id)].tick(temperature, now)
   @network.send_all(messages, now)
 }
+
+pub fn Cluster.tick_valve(edit self, id: ValveId, now: Time) { @valves[Int(id)].tick(now) }
 
 // Hands the next message to its recipient. Returns none if it doesn't get there.
 pub fn Cluster.deliver(edit self, now: Time) -> Delivery? {
@@ -90,7 +92,7 @@ pub fn Cluster.deliver(edit self, now: Time) -> Delivery? {
       and if order.stamp.epoch < (old self).valve(order.to).newest.epoch { @valves == old @valves }
   }
 
-  // Nothing but an order moves a valve.
+  // No other message moves a valve.
   claim result is some(Delivery { message: :order(_), .. }) or @valves == old @valves
 
   message = try @network.receive()
@@ -125,7 +127,7 @@ fn Cluster.handle_request(edit self, from: ControllerId, wanted: Epoch, now: Tim
 }
 
 fn Cluster.handle_order(edit self, order: Order, now: Time) -> Effect {
-  verdict = @valves[Int(order.to)].receive(order.stamp, order.position)
+  verdict = @valves[Int(order.to)].receive(order.stamp, order.position, now)
   @network.send(:receipt(order.to, order.from, @valves[Int(order.to)].newest), now)
   :judged(order, verdict)
 }

@@ -14,7 +14,7 @@ fn Cluster.settle(edit self, now: Time) -> List<Effect> {
 }
 
 fn Cluster.beat(edit self, id: ControllerId, temperature: Celsius, now: Time) -> List<Effect> {
-  @tick(id, temperature, now)
+  @tick_controller(id, temperature, now)
   @settle(now)
 }
 
@@ -45,8 +45,8 @@ test "it doesn't take over while the witness is down" {
 
 test "when both ask at once, just one gets the epoch" (seed: Int) {
   var cluster = Cluster.new(Conditions { repeat: 50 }, random.new(seed))
-  cluster.tick(:primary, warm, 5s)
-  cluster.tick(:standby, warm, 5s)
+  cluster.tick_controller(:primary, warm, 5s)
+  cluster.tick_controller(:standby, warm, 5s)
   effects = cluster.settle(5s)
   winner = cluster.witness.term.holder else panic("nobody got a vote")
   expect effects == [:granted(winner, 1), :took_command(winner, 1)]

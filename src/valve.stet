@@ -1,5 +1,9 @@
 // A cooling valve. It fences off a replaced controller by remembering the newest epoch it has seen.
-import ./protocol { Position, Stamp }
+import ./protocol { Position, Stamp, Time }
+
+// A valve that gets no new order for this long shuts, or else one that was cut off while open would
+// chill the beer for good. It's long enough to ride out a takeover.
+const order_lifetime = 30s
 
 // What a valve did with an order.
 pub type Verdict =
@@ -11,6 +15,7 @@ pub type Valve {
   // The stamp of the last order that it obeyed. This is all that a valve keeps on disk.
   pub readonly newest: Stamp = Stamp {},
   pub readonly position: Position = :shut,
+  shuts_at: Time = 0s,
 }
   claim every method { not (old @newest).is_after(@newest) }
 
@@ -23,12 +28,18 @@ pub fn Valve.restart(edit self) {
   self = Valve { newest: @newest }
 }
 
-pub fn Valve.receive(edit self, stamp: Stamp, position: Position) -> Verdict {
+pub fn Valve.tick(edit self, now: Time) {
+  claim @newest == old @newest
+
+  if now >= @shuts_at { @position = :shut }
+}
+
+pub fn Valve.receive(edit self, stamp: Stamp, position: Position, now: Time) -> Verdict {
   // It remembers every epoch that it sees, and refuses exactly the older ones.
   claim @newest.epoch == max(old @newest.epoch, stamp.epoch)
   claim (result == :refused) == (stamp.epoch < old @newest.epoch)
 
-  // It obeys every order that's news, and nothing else moves it.
+  // It obeys every order that's news, and no other order moves it.
   claim (result == :obeyed) == stamp.is_after(old @newest)
   claim if result == :obeyed {
     @newest == stamp and @position == position
@@ -38,6 +49,6 @@ pub fn Valve.receive(edit self, stamp: Stamp, position: Position) -> Verdict {
 
   if stamp.epoch < @newest.epoch { return :refused }
   if not stamp.is_after(@newest) { return :ignored }
-  self = Valve { newest: stamp, position }
+  self = Valve { newest: stamp, position, shuts_at: now + order_lifetime }
   :obeyed
 }

@@ -1,0 +1,97 @@
+// Runs the cluster and the tank in simulated time. A run depends on nothing but its plan.
+import random
+import ./cluster { Cluster, Delivery }
+import ./faults { Fault, Scheduled }
+import ./network { Conditions, Traffic }
+import ./protocol { ControllerId, Node, Time, ValveId, beat_interval }
+import ./tank
+import ./thermostat { Celsius }
+
+pub data Plan {
+  seed: Int = 1,
+  duration: Duration,
+  conditions: Conditions = Conditions {},
+  faults: List<Scheduled> = [],  // Those with the same time happen in the order given.
+}
+
+pub data Reading { temperature: Celsius, open_valves: Int, in_command: List<ControllerId> }
+
+pub type Event =
+  | fault(Fault)
+  | delivery(Delivery)
+  | reading(Reading)  // There's one on every beat.
+
+// Tells `observe` of each event, up to and including the plan's last instant.
+pub fn run<E>(plan: Plan, observe: fn(Time, Event) fails E) -> Traffic uses nothing {
+  var world = World.new(plan)
+  loop {
+    (now, step) = world.next_step()
+    if now > plan.duration { return world.cluster.network.traffic }
+    if world.take_step(step, now) is some(event) { observe(now, event) }
+  }
+}
+
+type World {
+  cluster: Cluster,
+  temperature: Celsius = tank.starting_temperature,
+  next_beat: Time = 0s,
+  pending: List<Scheduled>,  // The next fault is last.
+}
+
+type Step = fault(Fault) | delivery | beat
+
+fn World.new(plan: Plan) -> World {
+  World {
+    cluster: Cluster.new(plan.conditions, random.new(plan.seed)),
+    pending: plan.faults.sorted_by(scheduled => scheduled.at).reversed(),
+  }
+}
+
+// In a tie, faults go first, and then deliveries.
+fn World.next_step(self) -> (Time, Step) {
+  var next = (@next_beat, Step.beat)
+  if @cluster.network.next_arrival() is some(at) and at <= next.0 { next = (at, :delivery) }
+  if @pending.last() is some(Scheduled { at, fault }) and at <= next.0 {
+    next = (at, :fault(fault))
+  }
+
+  next
+}
+
+fn World.take_step(edit self, step: Step, now: Time) -> Event? {
+  match step {
+    :fault(fault) => {
+      _ = @pending.pop()
+      apply(edit @cluster, fault, now)
+      :fault(fault)
+    }
+    :delivery => :delivery(try @cluster.deliver(now))
+    :beat => :reading(@beat(now))
+  }
+}
+
+// The nodes act on the present temperature, and then the tank moves on to the next beat's.
+fn World.beat(edit self, now: Time) -> Reading {
+  for id in ControllerId.all { @cluster.tick_controller(id, @temperature, now) }
+  for id in ValveId.all { @cluster.tick_valve(id, now) }
+  reading = Reading {
+    temperature: @temperature,
+    open_valves: @cluster.valves.count(valve => valve.position == :open),
+    in_command: ControllerId.all.filter(id => @cluster.controller(id).is_in_command()),
+  }
+
+  @temperature = tank.after(@temperature, reading.open_valves, beat_interval)
+  @next_beat = now + beat_interval
+  reading
+}
+
+fn apply(edit cluster: Cluster, fault: Fault, now: Time) {
+  match fault {
+    :crash(node) => cluster.crash(node, now)
+    :restart(node) => cluster.restart(node, now)
+    :cut(a, b) => cluster.cut(a, b)
+    :mend(a, b) => cluster.mend(a, b)
+    :isolate(node) => for other in protocol.nodes { cluster.cut(node, other) }
+    :rejoin(node) => for other in protocol.nodes { cluster.mend(node, other) }
+  }
+}
