@@ -1,4 +1,5 @@
 // What can be done to the nodes and their links during a run.
+import time
 import ./protocol { Node, Time }
 
 pub type Fault =
@@ -10,3 +11,56 @@ pub type Fault =
   | rejoin(Node)   // mends all of its links
 
 pub data Scheduled { at: Time, fault: Fault }
+
+pub Fault is Shown {
+  fn text(self) -> Text {
+    match self {
+      :crash(node) => "crash {node.label()}"
+      :restart(node) => "restart {node.label()}"
+      :cut(a, b) => "cut {a.label()} {b.label()}"
+      :mend(a, b) => "mend {a.label()} {b.label()}"
+      :isolate(node) => "isolate {node.label()}"
+      :rejoin(node) => "rejoin {node.label()}"
+    }
+  }
+}
+
+pub type Mistake = no_time | unknown_node(Text) | same_node | unknown_action
+
+pub Mistake is Shown {
+  fn text(self) -> Text {
+    match self {
+      :no_time => "it must begin with a time, such as 90s or 2m30s"
+      :unknown_node(name) =>
+        "{name} isn't one of {protocol.nodes.map(node => node.label()).join(", ")}"
+      :same_node => "a link needs two different nodes"
+      :unknown_action =>
+        "the time must be followed by crash, restart, isolate or rejoin and a node, "
+          + "or by cut or mend and two nodes"
+    }
+  }
+}
+
+// Reads a line such as "2m crash primary" or "90s cut standby witness".
+pub fn parse(line: Str) -> Scheduled {
+  words = line.words().list()
+  at = time.parse_duration(words.first() else fail Mistake.no_time) else fail Mistake.no_time
+  if at < 0s { fail Mistake.no_time }
+
+  fault: Fault = match words[1..] {
+    ["crash", name] => :crash(parse_node(name))
+    ["restart", name] => :restart(parse_node(name))
+    ["isolate", name] => :isolate(parse_node(name))
+    ["rejoin", name] => :rejoin(parse_node(name))
+    ["cut" | "mend", a, b] if a == b => fail Mistake.same_node
+    ["cut", a, b] => :cut(parse_node(a), parse_node(b))
+    ["mend", a, b] => :mend(parse_node(a), parse_node(b))
+    else => fail Mistake.unknown_action
+  }
+
+  Scheduled { at, fault }
+}
+
+fn parse_node(name: Str) -> Node {
+  protocol.nodes.first_where(node => node.label() == name) else fail Mistake.unknown_node(name)
+}

@@ -54,6 +54,14 @@ pub const nodes: List<Node> = [
   :valve(:lower),
 ]
 
+pub table Node.label(self) -> Str {
+  :controller(:primary) => "primary"
+  :controller(:standby) => "standby"
+  :witness              => "witness"
+  :valve(:upper)        => "upper-valve"
+  :valve(:lower)        => "lower-valve"
+}
+
 pub fn ControllerId.partner(self) -> ControllerId {
   if self == :primary { :standby } else { :primary }
 }
