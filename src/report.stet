@@ -1,0 +1,109 @@
+// Words a run for the person who is watching it.
+import ./cluster { Effect }
+import ./network { Traffic }
+import ./protocol { Message, Node, Stamp, Time }
+import ./simulation { Event, Reading }
+import ./summary { Summary }
+import ./tank
+import ./thermostat { Celsius }
+
+pub data Detail { reading_interval: Duration, shows_messages: Bool } where reading_interval > 0s
+
+// Returns the lines of the timeline for one event. Most events have none.
+pub fn timeline(now: Time, event: Event, detail: Detail) -> Text {
+  var lines = List<Text>()
+  match event {
+    :fault(fault) => lines.push("!! {fault}")
+    :delivery(delivery) => {
+      if detail.shows_messages { lines.push("   {message_text(delivery.message)}") }
+      if delivery.effect is some(effect) and effect_text(effect) is some(text) {
+        lines.push("-- {text}")
+      }
+    }
+    :reading(reading) => if now.round_down(detail.reading_interval) == now {
+      lines.push(reading_text(reading))
+    }
+  }
+
+  lines.map(line => "{clock(now)}  {line}\n").join("")
+}
+
+fn clock(time: Time) -> Text {
+  seconds = time.seconds()
+  "{seconds / 3600}:{(seconds / 60 % 60).zero_pad(2)}:{(seconds % 60).zero_pad(2)}"
+    + ".{(time.ms() % 1000).zero_pad(3)}"
+}
+
+// Routine orders aren't worth a line.
+fn effect_text(effect: Effect) -> Text? {
+  match effect {
+    :granted(to, epoch) => "witness grants epoch {epoch} to {to.name}"
+    :took_command(id, epoch) => "{id.name} takes command in epoch {epoch}"
+    :stepped_down(id, newer) => "{id.name} hears of epoch {newer} and steps down"
+    :judged(order, :refused) => "{Node.valve(order.to).label()} refuses {order.from.name}'s order from epoch {order.stamp.epoch}"
+    :judged(_, :obeyed | :ignored) => none
+  }
+}
+
+fn message_text(message: Message) -> Text {
+  (from, to) = message.route()
+  contents = match message {
+    :request(_, wanted) => "request for epoch {wanted}"
+    :vote(_, epoch) => "vote for epoch {epoch}"
+    :denial(_, newest) => "denial, the newest epoch is {newest}"
+    :heartbeat(_, stamp) => "heartbeat, {stamp_text(stamp)}"
+    :renewal(_, stamp) => "renewal, {stamp_text(stamp)}"
+    :order(order) => "order to {order.position.name}, {stamp_text(order.stamp)}"
+    :receipt(_, _, newest) => "receipt, last obeyed {stamp_text(newest)}"
+  }
+
+  "{from.label()} > {to.label()}: {contents}"
+}
+
+fn stamp_text(stamp: Stamp) -> Text { "epoch {stamp.epoch} beat {stamp.beat}" }
+
+fn reading_text(reading: Reading) -> Text {
+  command = match reading.in_command {
+    [] => "nobody in command"
+    [id] => "{id.name} in command"
+    else => "both claim command"
+  }
+
+  temperature = reading.temperature
+  "{temperature.to_fixed(2)} °C {gauge(temperature)} {reading.open_valves} open, {command}"
+}
+
+// Draws a bar from 17 °C, which is full when the beer is about to overheat.
+fn gauge(temperature: Celsius) -> Text {
+  width = 20
+  share = (temperature - 17.0) / (tank.overheats_above - 17.0)
+  filled = (share * F64(width)).round().to_int_clamped(0, width)
+  "[{"#".repeat(filled).pad_end(width, '.')}]"
+}
+
+pub fn totals(summary: Summary, traffic: Traffic) -> Text {
+  """
+    Faults:    {summary.faults.with_commas()}
+    Messages:  {traffic_text(traffic)}
+    Epochs:    {summary.epochs.with_commas()} granted
+    Orders:    {orders_text(summary)}
+    Gap:       at most {summary.longest_unattended.float_seconds().to_fixed(1)} s with no order obeyed
+    Beer:      {beer_text(summary)}
+
+    """
+}
+
+fn traffic_text(traffic: Traffic) -> Text {
+  "{traffic.sent.with_commas()} sent, {traffic.lost.with_commas()} lost, "
+    + "{traffic.delayed.with_commas()} delayed, {traffic.repeated.with_commas()} repeated"
+}
+
+fn orders_text(summary: Summary) -> Text {
+  "{summary.obeyed.with_commas()} obeyed, {summary.ignored.with_commas()} late or repeated, "
+    + "{summary.refused.with_commas()} refused for an old epoch"
+}
+
+fn beer_text(summary: Summary) -> Text {
+  verdict = if summary.overheated() { "OVERHEATED" } else { "never overheated" }
+  "{summary.coldest.to_fixed(2)} to {summary.warmest.to_fixed(2)} °C, {verdict}"
+}
