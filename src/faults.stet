@@ -1,6 +1,7 @@
 // What can be done to the nodes and their links during a run.
+import random
 import time
-import ./protocol { Node, Time }
+import ./protocol { ControllerId, Node, Time }
 
 pub type Fault =
   | crash(Node)
@@ -24,6 +25,40 @@ pub Fault is Shown {
     }
   }
 }
+
+// The most time between the starts of two random troubles, and the longest that one lasts.
+const max_trouble_gap = 60s
+const max_trouble_length = 45s
+
+// Makes up troubles that start before `end`. Each is undone after a while, and they may overlap.
+pub fn chaos(seed: Int, end: Time) -> List<Scheduled> {
+  // The network draws from a different generator, so its settings don't change the faults.
+  var rng = random.stream(seed, 1), schedule = List<Scheduled>(), at = 0s
+  loop {
+    at += 1ms * rng.between(1, max_trouble_gap.ms())
+    if at >= end { return schedule }
+    (fault, repair) = random_trouble(edit rng)
+    schedule.push(Scheduled { at, fault })
+    schedule.push(Scheduled {
+      at: at + 1ms * rng.between(1, max_trouble_length.ms()),
+      fault: repair,
+    })
+  }
+}
+
+// Returns a fault, and the one that undoes it. Every link has a controller at one end.
+fn random_trouble(edit rng: random.Rng) -> (Fault, Fault) {
+  controller: Node = :controller(pick(edit rng, ControllerId.all))
+  other = pick(edit rng, protocol.nodes.filter(node => node != controller))
+  match rng.below(4) {
+    0 => (:crash(controller), :restart(controller))
+    1 => (:crash(other), :restart(other))
+    2 => (:isolate(controller), :rejoin(controller))
+    else => (:cut(controller, other), :mend(controller, other))
+  }
+}
+
+fn pick<T: Copy>(edit rng: random.Rng, choices: [T]) -> T { choices[rng.below(choices.size)] }
 
 pub type Mistake = no_time | unknown_node(Text) | same_node | unknown_action
 

@@ -19,3 +19,20 @@ test "a fault reads back as it prints" (ms: u32, fault: Fault) {
     expect parse(line) == Scheduled { at: 1ms * Int(ms), fault }
   }
 }
+
+test "chaos crashes every node and cuts links, and undoes each trouble in time" {
+  schedule = chaos(1, 2h)
+  expect protocol.nodes.all(node => schedule.any(scheduled => scheduled.fault == :crash(node)))
+  expect schedule.any(scheduled => scheduled.fault is :cut(_, _))
+  expect schedule.any(scheduled => scheduled.fault is :isolate(_))
+
+  for pair in schedule.chunks(2) {
+    expect pair[0].at < 2h and 0s < pair[1].at - pair[0].at <= 45s
+    expect match pair[0].fault {
+      :crash(node) => pair[1].fault == :restart(node)
+      :isolate(node) => pair[1].fault == :rejoin(node)
+      :cut(a, b) => a != b and pair[1].fault == :mend(a, b)
+      else => false
+    }
+  }
+}

@@ -20,6 +20,7 @@ type Interval = Duration
 // primary, standby, witness, upper-valve and lower-valve.
 data Options {
   faults: List<Text>,
+  chaos: Bool,            // also crash nodes and cut links at random
   seed: Int = 1,          // decides all that's random
   duration: Span = 10m,   // how long to simulate
   loss: Percent = 5,      // how many messages are lost
@@ -40,11 +41,14 @@ Options is cli.Cli {
 type BadFault { line: Text, reason: Text }
 
 fn Options.plan(self) -> Plan {
+  var schedule = @faults.map(line => parse_fault(line, @duration))
+  if @chaos { schedule += faults.chaos(@seed, @duration) }
+
   Plan {
     seed: @seed,
     duration: @duration,
     conditions: Conditions { loss: @loss, repeat: @repeat, delay: @delay, max_delay: @max_delay },
-    faults: @faults.map(line => parse_fault(line, @duration)),
+    faults: schedule,
   }
 }
 

@@ -56,6 +56,15 @@ test "--messages shows each message that arrives" with scenarios {
   })
 }
 
+test "--chaos adds faults, which the seed repeats" with scenarios {
+  with_tool(() => {
+    outcome = run_command("--chaos --seed 7")
+    expect outcome.exit_code == 0 and outcome.stdout.contains("!! crash")
+    expect run_command("--chaos --seed 7") == outcome
+    expect run_command("--chaos --seed 8") != outcome
+  })
+}
+
 test "a run in which the beer overheats exits with 1" with scenarios {
   with_tool(() => {
     outcome = run_command("--loss 100")

@@ -14,3 +14,8 @@ cmp first second
 expect_text first 'standby takes command in epoch 2'
 expect_text first 'primary takes command in epoch 3'
 expect_text first 'never overheated'
+
+# A month of random crashes and cuts.
+"$PROGRAM" --chaos --duration 30d --every 1d > chaos
+expect_text chaos 'refuses'
+expect_text chaos 'never overheated'
