@@ -1,4 +1,5 @@
 import ./cluster { Effect }
+import ./network { Percent }
 import ./protocol { Epoch }
 
 const primary: Node = :controller(:primary)
@@ -107,4 +108,116 @@ test "a run repeats exactly, and another seed gives another run" {
   plan = Plan { seed: each(1..4), duration: 2m, conditions: rough }
   expect trace_of(plan) == trace_of(plan)
   expect trace_of(plan) != trace_of(Plan { ..plan, seed: 0 })
+}
+
+// Checks the spec's three rules from the messages alone, without looking inside any node.
+fn Trace.expect_safe(self) {
+  var voted = Map<Epoch, ControllerId>(), newest_seen = Map<ValveId, Epoch>(), last_granted = 0
+  for (_, event) in @events {
+    :delivery(Delivery { message, effect }) = event else continue
+    if effect is some(:granted(_, epoch)) {
+      expect epoch > last_granted
+      last_granted = epoch
+    }
+
+    if message is :vote(to, epoch) { expect voted.get_or_insert(epoch, to) == to }
+    if effect is some(:took_command(id, epoch)) { expect voted.get(epoch) == id }
+    if message is :order(order) {
+      expect voted.get(order.stamp.epoch) == order.from
+      edit seen = newest_seen.get_or_insert(order.to, 0)
+      expect (effect == :judged(order, :refused)) == (order.stamp.epoch < seen)
+      seen = max(seen, order.stamp.epoch)
+    }
+  }
+}
+
+// Spaces the faults out, each up to 25.5 seconds after the last.
+fn spaced(steps: [(u8, Fault)]) -> List<Scheduled> {
+  var at = 0s, schedule = List<Scheduled>()
+  for (tenths, fault) in steps {
+    at += 100ms * Int(tenths)
+    schedule.push(Scheduled { at, fault })
+  }
+
+  schedule
+}
+
+fn end_of(schedule: [Scheduled]) -> Time { schedule.last()?.at else 0s }
+
+test "no faults and no network can break the voting rules" (
+  seed: Int,
+  steps: List<(u8, Fault)>,
+  loss: Percent,
+  repeat: Percent,
+  delay: Percent,
+  max_delay_seconds: u8,
+) {
+  conditions = Conditions { loss, repeat, delay, max_delay: 1s * Int(max_delay_seconds) }
+  schedule = spaced(steps)
+  trace_of(Plan { seed, duration: end_of(schedule) + 1m, conditions, faults: schedule })
+    .expect_safe()
+}
+
+test "an hour of chaos keeps the rules, and the beer cool" {
+  seed = each(1..=20)
+  trace = trace_of(Plan { seed, duration: 1h, conditions: rough, faults: faults.chaos(seed, 1h) })
+  trace.expect_safe()
+  expect trace.readings().all(reading => reading.temperature <= tank.overheats_above)
+
+  // The run has to be eventful, or the rules would hold trivially.
+  expect trace.terms().size >= 10
+  expect trace.effects().any(((_, effect)) => effect is :judged(_, :refused))
+}
+
+fn Trace.both_valves_obey(self, from: ControllerId, since: Time) -> Bool {
+  effects = @effects()
+  ValveId.all.all(to => effects.any(((at, effect)) => {
+    at >= since and effect is :judged(order, :obeyed) and order.from == from and order.to == to
+  }))
+}
+
+// Follows the schedule, and then kills one controller and repairs all the rest. Nodes that are
+// running are left as they are.
+fn killing(victim: ControllerId, at: Time, schedule: [Scheduled]) -> List<Scheduled> {
+  var ending = List<Fault>()
+  for node in protocol.nodes {
+    last = schedule.last_where(step => step.fault == :crash(node) or step.fault == :restart(node))
+    if last?.fault == :crash(node) { ending.push(:restart(node)) }
+    ending.push(:rejoin(node))
+  }
+
+  ending.push(:crash(:controller(victim)))
+  schedule + ending.map(fault => Scheduled { at, fault })
+}
+
+test "whatever came before, the survivor commands both valves within 10 seconds" (
+  seed: Int,
+  steps: List<(u8, Fault)>,
+  pause_ms: u16,
+  victim: ControllerId,
+  repeat: Percent,
+) {
+  schedule = spaced(steps)
+  dies = end_of(schedule) + 1ms * Int(pause_ms)
+  trace = trace_of(Plan {
+    seed,
+    duration: dies + 10s,
+    conditions: Conditions { repeat },
+    faults: killing(victim, dies, schedule),
+  })
+
+  expect trace.both_valves_obey(victim.partner(), since: dies)
+}
+
+test "after chaos on a rough network, the standby still takes over within a minute" {
+  seed = each(1..=200)
+  schedule = faults.chaos(seed, 5m).filter(step => step.at < 5m).sorted_by(step => step.at)
+  trace = trace_of(Plan {
+    seed,
+    duration: 6m,
+    conditions: rough,
+    faults: killing(:primary, 5m, schedule),
+  })
+
+  expect trace.both_valves_obey(:standby, since: 5m)
 }
