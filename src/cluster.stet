@@ -42,6 +42,11 @@ pub type Cluster {
     }
   }
 
+  // Nobody gets ahead of the witness, so no valve is ever locked against the next epoch it grants.
+  claim every controller in @controllers { controller.epoch <= @witness.term.epoch }
+  claim every valve in @valves { valve.newest.epoch <= @witness.term.epoch }
+  claim every message in @network.history { epoch_told(message) <= @witness.term.epoch }
+
   // Nothing, not even a crash, sets the witness or a valve back to an older epoch.
   claim every method {
     @witness.term.epoch >= old @witness.term.epoch
@@ -51,6 +56,16 @@ pub type Cluster {
 
 spec fn is_double_vote(a: Message, b: Message) -> Bool {
   a is :vote(:primary, first) and b is :vote(:standby, second) and first == second
+}
+
+// The epoch that a message says has been granted.
+spec fn epoch_told(message: Message) -> Int {
+  match message {
+    :request(_, _) => 0
+    :vote(_, epoch) | :denial(_, epoch) => epoch
+    :heartbeat(_, stamp) | :renewal(_, stamp) | :receipt(_, _, stamp) => stamp.epoch
+    :order(order) => order.stamp.epoch
+  }
 }
 
 // What came of a message, if it was anything that an onlooker would notice.
@@ -127,6 +142,8 @@ fn Cluster.handle_request(edit self, from: ControllerId, wanted: Epoch, now: Tim
 }
 
 fn Cluster.handle_order(edit self, order: Order, now: Time) -> Effect {
+  proved require @network.history.has(:order(order))
+
   verdict = @valves[Int(order.to)].receive(order.stamp, order.position, now)
   @network.send(:receipt(order.to, order.from, @valves[Int(order.to)].newest), now)
   :judged(order, verdict)

@@ -1,7 +1,7 @@
 // A temperature controller. The primary and the standby follow the same rules, except that the
 // primary asks for the very first epoch without waiting.
 import ./protocol {
-  ControllerId, Epoch, Message, Order, Position, Stamp, Time, silence_limit, beat_interval,
+  ControllerId, Epoch, Message, Order, Position, Stamp, Time, ValveId, beat_interval, silence_limit,
 }
 import ./thermostat { Celsius }
 
@@ -53,6 +53,20 @@ pub fn Controller.tick(edit self, temperature: Celsius, now: Time) -> List<Messa
   // The passing of time never puts it in command.
   claim @epoch == old @epoch and @is_in_command() == (old self).is_in_command()
   claim every message in result { @may_send(message) }
+
+  // Once its wait is over, it asks for the next epoch on every beat.
+  claim if (old @role) is :watching(watch) and now >= watch.asks_from {
+    result is [:request(_, wanted)] and wanted == @epoch + 1
+  }
+
+  // In command, it never lets a beat go by without ordering warm beer cooled.
+  claim if @is_in_command() and temperature > thermostat.open_above {
+    every valve: ValveId {
+      any message in result {
+        message is :order(order) and order.to == valve and order.position == :open
+      }
+    }
+  }
 
   match edit @role {
     :watching(watch) => if now >= watch.asks_from { [:request(@id, @epoch + 1)] } else { [] }

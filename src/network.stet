@@ -23,7 +23,7 @@ data Packet { arrives: Time, message: Message }
 fn arrives_before(a: Packet, b: Packet) -> Bool { a.arrives < b.arrives }
 
 pub type Network {
-  pub conditions: Conditions,
+  conditions: Conditions,
   pub readonly traffic: Traffic = Traffic {},
   // Every message that was ever sent. Only the proofs keep this.
   pub readonly history: ProofOnly<List<Message>> = proof_only([]),

@@ -17,7 +17,7 @@ pub fn Witness.new() -> Witness { Witness {} }
 
 // Forgets all but the term. Its holder may be alive, and gets a full period in which to say so.
 pub fn Witness.restart(edit self, now: Time) {
-  claim @term == old @term
+  claim @term == old @term and @protected_until == now + silence_limit
 
   self = Witness { term: @term, protected_until: now + silence_limit }
 }
@@ -45,7 +45,11 @@ pub fn Witness.consider(edit self, candidate: ControllerId, wanted: Epoch, now: 
 // controller could keep its partner out of command.
 pub fn Witness.renew(edit self, stamp: Stamp, now: Time) {
   claim @term == old @term
-  claim if not stamp.is_after(old @last_renewal) or stamp.epoch != @term.epoch { self == old self }
+  claim if stamp.epoch == @term.epoch and stamp.is_after(old @last_renewal) {
+    @last_renewal == stamp and @protected_until == now + silence_limit
+  } else {
+    self == old self
+  }
 
   if stamp.epoch == @term.epoch and stamp.is_after(@last_renewal) {
     @last_renewal = stamp
