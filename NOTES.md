@@ -18,3 +18,25 @@
 4. When the controller in command dies and the others can still reach each other, its partner takes
    over, and the beer doesn't overheat.
 5. The same command line always gives the same run.
+
+## Other rules
+- At the start, the primary asks for epoch 1 at once, and the standby waits 5 s. Otherwise the two
+  are alike.
+- A controller that restarts never resumes its epoch. It listens for 5 s, and then asks for a new one.
+- A witness that restarts grants no new epoch for 5 s, in case the holder is alive.
+- A heartbeat or a renewal that's repeated, or older than one already heard, is no sign of life.
+- A controller that no valve has answered for 5 s keeps sending orders, but stops its heartbeats and
+  renewals, so that its partner can take over.
+- A replaced controller that's cut off still thinks it's in command. A reading then says "both claim
+  command", and a valve obeys the old one only until it hears from the new one.
+- The valves are ordered open above 18.3 °C and shut below 17.7 °C. Either one can cool the tank
+  alone. Each controller reads the true temperature from its own probe.
+- A valve shuts when it crashes, and after 30 s with no new order, so that one that's cut off can't
+  chill the beer for good. With both shut, the beer overheats in about seven minutes.
+- A message takes 1 to 50 ms, plus any delay. It's dropped if, as it arrives, its link is cut or its
+  recipient is down. The totals count the first as lost, and not the second.
+- A cut stops both directions. `rejoin` mends all of a node's links, however they were cut.
+- `restart` reboots a node that's running. Faults with the same time happen in the order given, and
+  one that's after the run's end is refused.
+- `--chaos` starts a trouble about every 30 s, and undoes it within 45 s. It may also undo a fault
+  that was given by hand.
