@@ -59,11 +59,7 @@ pub fn Network.send(edit self, message: Message, now: Time) {
 pub fn Network.send_all(edit self, messages: [Message], now: Time) {
   claim @history == old @history + messages
 
-  for at, message in messages {
-    invariant @history == old @history + messages[..at]
-
-    @send(message, now)
-  }
+  for message in messages { @send(message, now) }
 }
 
 fn Network.happens(edit self, chance: Percent) -> Bool { @rng.below(100) < chance }
