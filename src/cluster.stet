@@ -4,9 +4,9 @@
 // A node handles a message in one step, as if it wrote its disk and only then replied. A crash
 // between the two is the same as a lost reply and then a crash.
 import random
-import ./controller { Controller }
+import ./controller { Controller, Watch }
 import ./network { Conditions, Network }
-import ./protocol { ControllerId, Epoch, Message, Node, Order, Time, ValveId }
+import ./protocol { ControllerId, Epoch, Message, Node, Order, Stamp, Time, ValveId, silence_limit }
 import ./thermostat { Celsius }
 import ./valve { Valve, Verdict }
 import ./witness { Term, Witness }
@@ -157,18 +157,49 @@ fn change_of_command(before: Controller, after: Controller) -> Effect? {
 
 // The node loses its memory, and hears nothing until it restarts.
 pub fn Cluster.crash(edit self, node: Node, now: Time) {
+  claim not @is_running(node) and @has_only_its_disk(old self, node, now)
+  claim @has_changed_only(old self, node) and identical(@network, old @network)
+
   @restart(node, now)
   @down.add(node)
 }
 
 // Starts the node afresh from its disk, whether it was down or running.
 pub fn Cluster.restart(edit self, node: Node, now: Time) {
+  claim @is_running(node) and @has_only_its_disk(old self, node, now)
+  claim @has_changed_only(old self, node) and identical(@network, old @network)
+
   @down.swap_remove(node)
   match node {
     :controller(id) => @controllers[Int(id)].restart(now)
     :witness => @witness.restart(now)
     :valve(id) => @valves[Int(id)].restart()
   }
+}
+
+// The node has kept what's on its disk and forgotten the rest. A controller or the witness begins a
+// full wait, and a valve is shut.
+pub spec fn Cluster.has_only_its_disk(self, before: Cluster, node: Node, now: Time) -> Bool {
+  match node {
+    :controller(id) => @controller(id).epoch == before.controller(id).epoch
+      and @controller(id).role == :watching(Watch { asks_from: now + silence_limit })
+    :witness => @witness.term == before.witness.term
+      and @witness.last_renewal == Stamp {}
+      and @witness.protected_until == now + silence_limit
+    :valve(id) => @valve(id).newest == before.valve(id).newest and @valve(id).position == :shut
+  }
+}
+
+pub spec fn Cluster.has_left_alone(self, before: Cluster, node: Node) -> Bool {
+  @is_running(node) == before.is_running(node) and match node {
+    :controller(id) => @controller(id) == before.controller(id)
+    :witness => @witness == before.witness
+    :valve(id) => @valve(id) == before.valve(id)
+  }
+}
+
+pub spec fn Cluster.has_changed_only(self, before: Cluster, node: Node) -> Bool {
+  every other: Node { other == node or @has_left_alone(before, other) }
 }
 
 pub fn Cluster.cut(edit self, a: Node, b: Node) { @network.cut(a, b) }

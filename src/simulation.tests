@@ -36,6 +36,13 @@ fn Trace.terms(self) -> List<(ControllerId, Epoch)> {
   })
 }
 
+// When the witness granted each epoch, to the second.
+fn Trace.grant_seconds(self) -> List<Int> {
+  @effects().filter_map(((at, effect)) => {
+    if effect is :granted(_, _) { at.seconds() } else { none }
+  })
+}
+
 fn Trace.holds_temperature(self) -> Bool {
   @readings().all(reading => 17.2 <= reading.temperature <= 18.8)
 }
@@ -102,6 +109,25 @@ test "without the witness, the standby lets the beer overheat" {
   trace = ten_minutes_with([(30s, :crash(:witness)), (30s, :crash(primary))])
   expect trace.terms() == [(:primary, 1)]
   expect trace.readings().any(reading => reading.temperature > tank.overheats_above)
+}
+
+test "a witness that restarts puts off a takeover until it has listened for 5 seconds" {
+  dies = (1m, Fault.crash(primary))
+  expect ten_minutes_with([dies]).grant_seconds() == [0, 65]
+  expect ten_minutes_with([dies, (63s, :restart(:witness))]).grant_seconds() == [0, 68]
+  expect ten_minutes_with([dies, (1m, :crash(:witness)), (90s, :restart(:witness))]).grant_seconds()
+    == [0, 95]
+}
+
+test "a controller that restarts listens for 5 seconds, and then needs a new epoch" {
+  trace = ten_minutes_with([(0s, :crash(standby)), (1m, :restart(primary))])
+  expect trace.terms() == [(:primary, 1), (:primary, 2)] and trace.grant_seconds() == [0, 65]
+}
+
+test "a valve shuts as it crashes or restarts, and opens again at the next order" {
+  upper: Node = :valve(:upper)
+  trace = ten_minutes_with([(30s, :crash(upper)), (32s, :restart(upper)), (35s, :restart(upper))])
+  expect trace.readings()[29..37].map(reading => reading.open_valves) == [2, 1, 1, 1, 2, 2, 1, 2]
 }
 
 test "a run repeats exactly, and another seed gives another run" {
