@@ -54,6 +54,26 @@ pub type Cluster {
       and @valves[1].newest.epoch >= old @valves[1].newest.epoch
   }
 
+  // A controller that's down isn't in command, and a valve that's down is shut.
+  claim every id: ControllerId {
+    if @down.has(:controller(id)) { not @controllers[Int(id)].is_in_command() }
+  }
+
+  claim every id: ValveId {
+    if @down.has(:valve(id)) { @valves[Int(id)].position == :shut }
+  }
+
+  // A node that's down stays as its crash left it, and sends nothing.
+  claim every pub method except [crash, restart] {
+    every node: Node {
+      if (old self).is_running(node) { @is_running(node) } else { @has_left_alone(old self, node) }
+    }
+  }
+
+  claim every pub method {
+    every message in @network.sent_since(old @network) { @is_running(message.route().0) }
+  }
+
 spec fn is_double_vote(a: Message, b: Message) -> Bool {
   a is :vote(:primary, first) and b is :vote(:standby, second) and first == second
 }
@@ -117,7 +137,7 @@ pub fn Cluster.deliver(edit self, now: Time) -> Delivery? {
 }
 
 fn Cluster.handle(edit self, message: Message, now: Time) -> Effect? {
-  proved require @network.history.has(message)
+  proved require @network.history.has(message), @is_running(message.route().1)
 
   before = @controllers
   match message {
@@ -142,7 +162,7 @@ fn Cluster.handle_request(edit self, from: ControllerId, wanted: Epoch, now: Tim
 }
 
 fn Cluster.handle_order(edit self, order: Order, now: Time) -> Effect {
-  proved require @network.history.has(:order(order))
+  proved require @network.history.has(:order(order)), @is_running(:valve(order.to))
 
   verdict = @valves[Int(order.to)].receive(order.stamp, order.position, now)
   @network.send(:receipt(order.to, order.from, @valves[Int(order.to)].newest), now)

@@ -39,6 +39,10 @@ pub fn Network.new(conditions: Conditions, take rng: random.Rng) -> Network {
   Network { conditions, rng }
 }
 
+pub spec fn Network.sent_since(self, before: Network) -> [Message] {
+  @history[min(before.history.size, @history.size)..]
+}
+
 pub fn Network.send(edit self, message: Message, now: Time) {
   claim @history == old @history + [message]
 

@@ -130,6 +130,22 @@ test "a valve shuts as it crashes or restarts, and opens again at the next order
   expect trace.readings()[29..37].map(reading => reading.open_valves) == [2, 1, 1, 1, 2, 2, 1, 2]
 }
 
+test "a node that's down hears nothing, and says nothing" {
+  node = each(protocol.nodes)
+  trace = ten_minutes_with([(10s, :crash(node)), (5m, :restart(node))])
+  for (at, event) in trace.events {
+    :delivery(delivery) = event else continue
+    (sender, recipient) = delivery.message.route()
+    if 10s <= at < 5m { expect recipient != node }
+    if 10050ms < at < 5m { expect sender != node }
+  }
+}
+
+test "with both valves down, no order opens them" {
+  trace = ten_minutes_with([(30s, :crash(:valve(:upper))), (30s, :crash(:valve(:lower)))])
+  expect trace.readings()[30..].all(reading => reading.open_valves == 0)
+}
+
 test "a run repeats exactly, and another seed gives another run" {
   plan = Plan { seed: each(1..4), duration: 2m, conditions: rough }
   expect trace_of(plan) == trace_of(plan)
