@@ -47,6 +47,19 @@ pub type Cluster {
   claim every valve in @valves { valve.newest.epoch <= @witness.term.epoch }
   claim every message in @network.history { epoch_told(message) <= @witness.term.epoch }
 
+  // A commander never counts a beat as answered unless a valve has got at least that far.
+  claim every controller in @controllers {
+    if controller.role is :commanding(command) and command.answered_beat > 0 {
+      any valve in @valves {
+        not Stamp { epoch: controller.epoch, beat: command.answered_beat }.is_after(valve.newest)
+      }
+    }
+  }
+
+  claim every message in @network.history {
+    if message is :receipt(from, _, stamp) { not stamp.is_after(@valves[Int(from)].newest) }
+  }
+
   // Nothing, not even a crash, sets the witness or a valve back to an older epoch.
   claim every method {
     @witness.term.epoch >= old @witness.term.epoch

@@ -68,6 +68,16 @@ pub fn Controller.tick(edit self, temperature: Celsius, now: Time) -> List<Messa
     }
   }
 
+  // In command, it counts the beat. It shows signs of life just if a valve has answered lately.
+  claim if (old @role) is :commanding(before) {
+    @role is :commanding(command)
+      and command.beat == before.beat + 1
+      and command.answered_beat == before.answered_beat
+  }
+
+  claim result.any(message => message is :heartbeat(_, _)) == @is_answered()
+  claim result.any(message => message is :renewal(_, _)) == @is_answered()
+
   match edit @role {
     :watching(watch) => if now >= watch.asks_from { [:request(@id, @epoch + 1)] } else { [] }
     :commanding(command) => {
@@ -78,12 +88,19 @@ pub fn Controller.tick(edit self, temperature: Celsius, now: Time) -> List<Messa
   }
 }
 
-// Only a controller in command gives orders, and they carry its name and its epoch.
+// It's in command, and has heard that a valve obeyed one of its last few beats.
+pub spec fn Controller.is_answered(self) -> Bool {
+  @role is :commanding(command) and command.beat - command.answered_beat <= max_unanswered_beats
+}
+
+// Only a controller in command gives orders, and they carry its name, its epoch and its beat.
 pub spec fn Controller.may_send(self, message: Message) -> Bool {
   match message {
     :request(from, _) => from == @id
-    :order(Order { from, stamp, .. }) | :heartbeat(from, stamp) | :renewal(from, stamp) =>
-      @is_in_command() and from == @id and stamp.epoch == @epoch
+    :order(Order { from, stamp, .. }) | :heartbeat(from, stamp) | :renewal(from, stamp) => @role
+        is :commanding(command)
+      and from == @id
+      and stamp == Stamp { epoch: @epoch, beat: command.beat }
     :vote(_, _) | :denial(_, _) | :receipt(_, _, _) => false
   }
 }
@@ -107,7 +124,11 @@ fn Command.messages(self, from: ControllerId, epoch: Epoch) -> List<Message> {
 
 // This is the only way into command.
 pub fn Controller.receive_vote(edit self, epoch: Epoch) {
-  claim if epoch > old @epoch { @is_in_command() and @epoch == epoch } else { self == old self }
+  claim if epoch > old @epoch {
+    @epoch == epoch and @role == :commanding(Command {})
+  } else {
+    self == old self
+  }
 
   if epoch > @epoch {
     @epoch = epoch
@@ -139,8 +160,15 @@ pub fn Controller.receive_heartbeat(edit self, stamp: Stamp, now: Time) {
   }
 }
 
+// Only a receipt from its own epoch is an answer. An older epoch's beats are numbered apart, and a
+// late one with a high number could keep a controller that reaches no valve from making way.
 pub fn Controller.receive_receipt(edit self, newest: Stamp, now: Time) {
   claim @has_learned(old self, newest.epoch)
+  claim if newest.epoch < old @epoch { self == old self }
+  claim if newest.epoch == old @epoch and (old @role) is :commanding(before) {
+    @role
+      == :commanding(Command { ..before, answered_beat: max(before.answered_beat, newest.beat) })
+  }
 
   @learn_epoch(newest.epoch, now)
   if newest.epoch == @epoch and edit @role is :commanding(command) {

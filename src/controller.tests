@@ -95,3 +95,19 @@ test "it stops its heartbeats while no valve answers" {
   primary.receive_receipt(Stamp { epoch: 1, beat: 6 }, 6s)
   expect primary.tick(warm, 7s) == full_beat(7, :open)
 }
+
+test "a late receipt from an older epoch is no answer, however high its beat" {
+  var primary = Controller.new(:primary)
+  primary.receive_vote(2)
+  for beat in 1..=5 { _ = primary.tick(warm, 1s * beat) }
+  primary.receive_receipt(Stamp { epoch: 1, beat: each(1, 5, 1000) }, 5s)
+  expect primary.tick(warm, 6s).all(message => message is :order(_))
+}
+
+test "a late receipt from its own epoch doesn't undo a later answer" {
+  var primary = primary_in_epoch_1()
+  for beat in 1..=9 { _ = primary.tick(warm, 1s * beat) }
+  primary.receive_receipt(Stamp { epoch: 1, beat: 9 }, 9s)
+  primary.receive_receipt(Stamp { epoch: 1, beat: 1 }, 9s)
+  expect primary.tick(warm, 10s) == full_beat(10, :open)
+}
