@@ -87,6 +87,13 @@ pub type Cluster {
     every message in @network.sent_since(old @network) { @is_running(message.route().0) }
   }
 
+  // Only a message, or its own crash or restart, can put off a node's wait. `deliver` says which
+  // do.
+  claim every pub method except [crash, restart, deliver] {
+    @witness == old @witness
+      and every id: ControllerId { @controller(id).keeps_wait((old self).controller(id)) }
+  }
+
 spec fn is_double_vote(a: Message, b: Message) -> Bool {
   a is :vote(:primary, first) and b is :vote(:standby, second) and first == second
 }
@@ -142,6 +149,25 @@ pub fn Cluster.deliver(edit self, now: Time) -> Delivery? {
 
   // No other message moves a valve.
   claim result is some(Delivery { message: :order(_), .. }) or @valves == old @valves
+
+  // A new heartbeat from its partner starts a controller's wait again, and nothing else does.
+  claim every id: ControllerId {
+    before = (old self).controller(id)
+    if result?.message is some(:heartbeat(from, stamp))
+        and from != id
+        and before.is_sign_of_life(stamp) {
+      @controller(id).waits_from(stamp, now)
+    } else {
+      @controller(id).keeps_wait(before)
+    }
+  }
+
+  // So does a new renewal for the witness's wait, which otherwise only begins with a new epoch.
+  claim if result?.message is some(:renewal(_, stamp)) and (old @witness).is_sign_of_life(stamp) {
+    @witness.last_renewal == stamp and @witness.protected_until == now + silence_limit
+  } else {
+    @witness == old @witness or @witness.term.epoch > old @witness.term.epoch
+  }
 
   message = try @network.receive()
   (_, recipient) = message.route()

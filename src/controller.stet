@@ -28,7 +28,11 @@ pub type Controller {
   pub readonly epoch: Epoch,
   pub readonly role: Role,
 }
+  claim if @role is :watching(watch) { watch.last_heartbeat.epoch <= @epoch }
   claim every method { @id == old @id and @epoch >= old @epoch }
+
+  // Only a restart or a heartbeat puts off its wait. A denial doesn't, and nor does asking.
+  claim every method except [restart, receive_heartbeat] { @keeps_wait(old self) }
 
 pub fn Controller.new(id: ControllerId) -> Controller {
   claim result.id == id and result.epoch == 0 and not result.is_in_command()
@@ -38,6 +42,10 @@ pub fn Controller.new(id: ControllerId) -> Controller {
 }
 
 pub fn Controller.is_in_command(self) -> Bool { @role is :commanding(_) }
+
+pub spec fn Controller.keeps_wait(self, before: Controller) -> Bool {
+  before.is_in_command() or @is_in_command() or @role == before.role
+}
 
 fn watching_from(now: Time) -> Role { :watching(Watch { asks_from: now + silence_limit }) }
 
@@ -54,9 +62,13 @@ pub fn Controller.tick(edit self, temperature: Celsius, now: Time) -> List<Messa
   claim @epoch == old @epoch and @is_in_command() == (old self).is_in_command()
   claim every message in result { @may_send(message) }
 
-  // Once its wait is over, it asks for the next epoch on every beat.
-  claim if (old @role) is :watching(watch) and now >= watch.asks_from {
-    result is [:request(_, wanted)] and wanted == @epoch + 1
+  // Once its wait is over, and no sooner, it asks for the next epoch on every beat.
+  claim if (old @role) is :watching(watch) {
+    if now >= watch.asks_from {
+      result is [:request(_, wanted)] and wanted == @epoch + 1
+    } else {
+      result.is_empty()
+    }
   }
 
   // In command, it never lets a beat go by without ordering warm beer cooled.
@@ -139,6 +151,9 @@ pub fn Controller.receive_vote(edit self, epoch: Epoch) {
 // Learns of an epoch, from a denial or any other message. A newer one ends its command.
 pub fn Controller.learn_epoch(edit self, epoch: Epoch, now: Time) {
   claim @has_learned(old self, epoch)
+  claim if (old self).is_in_command() and @role is :watching(watch) {
+    watch.asks_from == now + silence_limit
+  }
 
   if epoch <= @epoch { return }
   @epoch = epoch
@@ -153,11 +168,24 @@ pub spec fn Controller.has_learned(self, before: Controller, epoch: Epoch) -> Bo
 // Only a beat that's new counts, or else echoes of a dead partner could put off the takeover.
 pub fn Controller.receive_heartbeat(edit self, stamp: Stamp, now: Time) {
   claim @has_learned(old self, stamp.epoch)
+  claim if (old self).is_sign_of_life(stamp) { @waits_from(stamp, now) } else { self == old self }
 
   @learn_epoch(stamp.epoch, now)
   if @role is :watching(watch) and stamp.epoch == @epoch and stamp.is_after(watch.last_heartbeat) {
     @role = :watching(Watch { asks_from: now + silence_limit, last_heartbeat: stamp })
   }
+}
+
+// A heartbeat is news if it's from a newer epoch, or later than the last one heard from this epoch.
+pub spec fn Controller.is_sign_of_life(self, stamp: Stamp) -> Bool {
+  stamp.epoch > @epoch
+    or (stamp.epoch == @epoch
+      and @role is :watching(watch)
+      and stamp.is_after(watch.last_heartbeat))
+}
+
+pub spec fn Controller.waits_from(self, stamp: Stamp, now: Time) -> Bool {
+  @role == :watching(Watch { asks_from: now + silence_limit, last_heartbeat: stamp })
 }
 
 // Only a receipt from its own epoch is an answer. An older epoch's beats are numbered apart, and a

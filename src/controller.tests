@@ -111,3 +111,12 @@ test "a late receipt from its own epoch doesn't undo a later answer" {
   primary.receive_receipt(Stamp { epoch: 1, beat: 1 }, 9s)
   expect primary.tick(warm, 10s) == full_beat(10, :open)
 }
+
+test "a denial or a stray receipt doesn't put off its request" {
+  var standby = Controller.new(:standby)
+  standby.receive_heartbeat(Stamp { epoch: 2, beat: 7 }, 10s)
+  epoch = each(1, 2, 3)
+  standby.learn_epoch(epoch, 14s)
+  standby.receive_receipt(Stamp { epoch: epoch + 1, beat: 9 }, 14s)
+  expect standby.tick(warm, 15s) == [:request(:standby, epoch + 2)]
+}

@@ -45,7 +45,7 @@ pub fn Witness.consider(edit self, candidate: ControllerId, wanted: Epoch, now: 
 // controller could keep its partner out of command.
 pub fn Witness.renew(edit self, stamp: Stamp, now: Time) {
   claim @term == old @term
-  claim if stamp.epoch == @term.epoch and stamp.is_after(old @last_renewal) {
+  claim if (old self).is_sign_of_life(stamp) {
     @last_renewal == stamp and @protected_until == now + silence_limit
   } else {
     self == old self
@@ -55,4 +55,9 @@ pub fn Witness.renew(edit self, stamp: Stamp, now: Time) {
     @last_renewal = stamp
     @protected_until = now + silence_limit
   }
+}
+
+// A renewal is news if it's from the newest epoch, and later than the last one heard.
+pub spec fn Witness.is_sign_of_life(self, stamp: Stamp) -> Bool {
+  stamp.epoch == @term.epoch and stamp.is_after(@last_renewal)
 }
