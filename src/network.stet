@@ -32,6 +32,17 @@ pub type Network {
   rng: random.Rng,
 }
   claim every packet in @in_flight.items() { @history.has(packet.message) }
+  claim every pub method { @conditions == old @conditions }
+  claim every pub method except [cut, mend] { identical(@cut_links, old @cut_links) }
+
+pub spec fn Network.is_lossless(self) -> Bool { @conditions.loss == 0 }
+pub spec fn Network.is_cut(self, from: Node, to: Node) -> Bool { @cut_links.has((from, to)) }
+
+pub spec fn Network.is_in_flight(self, message: Message) -> Bool {
+  any packet in @in_flight.items() { packet.message == message }
+}
+
+pub spec fn Network.next_message(self) -> Message? { @in_flight.items().first()?.message }
 
 pub fn Network.new(conditions: Conditions, take rng: random.Rng) -> Network {
   claim result.history.is_empty()
@@ -45,6 +56,7 @@ pub spec fn Network.sent_since(self, before: Network) -> [Message] {
 
 pub fn Network.send(edit self, message: Message, now: Time) {
   claim @history == old @history + [message]
+  claim @has_launched(old self, [message])
 
   @history = proof_only(@history + [message])
   @traffic.sent += 1
@@ -62,14 +74,36 @@ pub fn Network.send(edit self, message: Message, now: Time) {
 
 pub fn Network.send_all(edit self, messages: [Message], now: Time) {
   claim @history == old @history + messages
+  claim @has_launched(old self, messages)
 
-  for message in messages { @send(message, now) }
+  for at, message in messages {
+    invariant @has_launched(old self, messages[..at])
+
+    @send(message, now)
+  }
+}
+
+// These messages have joined those in flight, unless the network loses some. No others have.
+pub spec fn Network.has_launched(self, before: Network, messages: [Message]) -> Bool {
+  every message: Message {
+    if before.is_in_flight(message) {
+      @is_in_flight(message)
+    } else if messages.has(message) {
+      @is_in_flight(message) or not @is_lossless()
+    } else {
+      not @is_in_flight(message)
+    }
+  }
 }
 
 fn Network.happens(edit self, chance: Percent) -> Bool { @rng.below(100) < chance }
 
 fn Network.launch(edit self, message: Message, now: Time) {
   proved require @history.has(message)
+
+  claim every other: Message {
+    @is_in_flight(other) == (other == message or (old self).is_in_flight(other))
+  }
 
   var arrives = now + 1ms * @rng.between(min_latency.ms(), max_latency.ms())
   if @happens(@conditions.delay) {
@@ -86,6 +120,20 @@ pub fn Network.next_arrival(self) -> Time? { @in_flight.peek()?.arrives }
 pub fn Network.receive(edit self) -> Message? {
   claim @history == old @history
   claim if result is some(message) { @history.has(message) }
+  claim if (old self).next_message() is some(next) and not @is_cut(next.route().0, next.route().1) {
+    result == next
+  } else {
+    result is none
+  }
+
+  // The others stay in flight. So may a second copy of this one.
+  claim every message: Message {
+    if @is_in_flight(message) {
+      (old self).is_in_flight(message)
+    } else {
+      not (old self).is_in_flight(message) or (old self).next_message() == message
+    }
+  }
 
   packet = try @in_flight.pop(arrives_before)
   if @cut_links.has(packet.message.route()) {
@@ -97,14 +145,24 @@ pub fn Network.receive(edit self) -> Message? {
 }
 
 pub fn Network.cut(edit self, a: Node, b: Node) {
-  claim @history == old @history
+  claim @history == old @history and @is_cut(a, b) and @is_cut(b, a)
+  claim @has_changed_only_link(old self, a, b)
 
   @cut_links.extend([(a, b), (b, a)])
 }
 
 pub fn Network.mend(edit self, a: Node, b: Node) {
-  claim @history == old @history
+  claim @history == old @history and not @is_cut(a, b) and not @is_cut(b, a)
+  claim @has_changed_only_link(old self, a, b)
 
   @cut_links.swap_remove((a, b))
   @cut_links.swap_remove((b, a))
+}
+
+pub spec fn Network.has_changed_only_link(self, before: Network, a: Node, b: Node) -> Bool {
+  identical(@in_flight, before.in_flight) and every from: Node {
+    every to: Node {
+      (from, to) == (a, b) or (from, to) == (b, a) or @is_cut(from, to) == before.is_cut(from, to)
+    }
+  }
 }
