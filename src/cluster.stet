@@ -132,6 +132,19 @@ pub fn Cluster.is_running(self, node: Node) -> Bool { not @down.has(node) }
 
 // Runs one beat of a controller, which reads the temperature from a probe of its own.
 pub fn Cluster.tick_controller(edit self, id: ControllerId, temperature: Celsius, now: Time) {
+  claim @has_changed_only(old self, :controller(id))
+
+  claim if @is_running(:controller(id)) {
+    @controller(id).has_ticked((old self).controller(id), temperature)
+  }
+
+  // The network is given just the messages that it owes.
+  claim @network.has_launched(old @network, @network.sent_since(old @network))
+  claim every message: Message {
+    @network.sent_since(old @network).has(message)
+      == (@is_running(:controller(id)) and @controller(id).owes(message, now))
+  }
+
   if not @is_running(:controller(id)) { return }
   messages = @controllers[Int(id)].tick(temperature, now)
   @network.send_all(messages, now)
@@ -141,6 +154,21 @@ pub fn Cluster.tick_valve(edit self, id: ValveId, now: Time) { @valves[Int(id)].
 
 // Hands the next message to its recipient. Returns none if it doesn't get there.
 pub fn Cluster.deliver(edit self, now: Time) -> Delivery? {
+  // It gets there unless its link is cut or its recipient is down, and nobody else hears it.
+  claim if (old @network).next_message() is some(next)
+      and (old self).can_pass(next.route().0, next.route().1) {
+    result?.message == next
+      and @has_acted_on(old self, next, now)
+      and @has_changed_only(old self, next.route().1)
+  } else {
+    result is none and every node: Node { @has_left_alone(old self, node) }
+  }
+
+  // The reply is sent, and what else was in flight stays there.
+  claim @network.sent_since(old @network)
+    == if result is some(delivery) { @reply_to(delivery.message) } else { [] }
+  claim @network.has_passed_on(old @network)
+
   // A valve remembers the epoch of each order that reaches it, and an older one doesn't move it.
   claim if result is some(Delivery { message: :order(order), .. }) {
     @valve(order.to).newest.epoch >= order.stamp.epoch
@@ -173,6 +201,42 @@ pub fn Cluster.deliver(edit self, now: Time) -> Delivery? {
   (_, recipient) = message.route()
   if not @is_running(recipient) { return none }
   Delivery { message, effect: @handle(message, now) }
+}
+
+pub spec fn Cluster.can_pass(self, from: Node, to: Node) -> Bool {
+  @is_running(to) and not @network.is_cut(from, to)
+}
+
+// The message's recipient has done its part. `deliver` says what a sign of life does to its wait.
+pub spec fn Cluster.has_acted_on(self, before: Cluster, message: Message, now: Time) -> Bool {
+  match message {
+    :request(from, wanted) => {
+      is_due = wanted > before.witness.term.epoch and now >= before.witness.protected_until
+      @witness.term
+        == if is_due { Term { epoch: wanted, holder: from } } else { before.witness.term }
+    }
+    :renewal(_, _) => @witness.term == before.witness.term
+    :vote(to, epoch) => if epoch > before.controller(to).epoch {
+      @controller(to).latest_stamp() == Stamp { epoch, beat: 0 }
+    }
+    :denial(to, newest) => @controller(to).has_learned(before.controller(to), newest)
+    :heartbeat(from, stamp) =>
+      @controller(from.partner()).has_learned(before.controller(from.partner()), stamp.epoch)
+    :order(order) => if order.stamp.is_after(before.valve(order.to).newest) {
+      @valve(order.to).newest == order.stamp and @valve(order.to).position == order.position
+    }
+    :receipt(_, to, newest) => @controller(to).has_noted_receipt(before.controller(to), newest)
+  }
+}
+
+// The reply that's owed for a message that has just been acted on.
+pub spec fn Cluster.reply_to(self, message: Message) -> [Message] {
+  Term { epoch, holder } = @witness.term
+  match message {
+    :request(from, _) => if holder == from { [:vote(from, epoch)] } else { [:denial(from, epoch)] }
+    :order(order) => [:receipt(order.to, order.from, @valve(order.to).newest)]
+    else => []
+  }
 }
 
 fn Cluster.handle(edit self, message: Message, now: Time) -> Effect? {

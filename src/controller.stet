@@ -80,15 +80,8 @@ pub fn Controller.tick(edit self, temperature: Celsius, now: Time) -> List<Messa
     }
   }
 
-  // In command, it counts the beat. It shows signs of life just if a valve has answered lately.
-  claim if (old @role) is :commanding(before) {
-    @role is :commanding(command)
-      and command.beat == before.beat + 1
-      and command.answered_beat == before.answered_beat
-  }
-
-  claim result.any(message => message is :heartbeat(_, _)) == @is_answered()
-  claim result.any(message => message is :renewal(_, _)) == @is_answered()
+  claim @has_ticked(old self, temperature)
+  claim every message: Message { result.has(message) == @owes(message, now) }
 
   match edit @role {
     :watching(watch) => if now >= watch.asks_from { [:request(@id, @epoch + 1)] } else { [] }
@@ -100,21 +93,46 @@ pub fn Controller.tick(edit self, temperature: Celsius, now: Time) -> List<Messa
   }
 }
 
-// It's in command, and has heard that a valve obeyed one of its last few beats.
-pub spec fn Controller.is_answered(self) -> Bool {
-  @role is :commanding(command) and command.beat - command.answered_beat <= max_unanswered_beats
+// In command, it has counted a beat and chosen a position that suits the beer. Nothing else
+// changed.
+pub spec fn Controller.has_ticked(self, before: Controller, temperature: Celsius) -> Bool {
+  :commanding(earlier) = before.role else return self == before
+  :commanding(command) = @role else return false
+  @epoch == before.epoch
+    and command.beat == earlier.beat + 1
+    and command.answered_beat == earlier.answered_beat
+    and thermostat.suits(command.position, temperature)
+}
+
+// Whether the beat that it has just run calls for this message. It only shows signs of life while a
+// valve has obeyed one of its last few beats.
+pub spec fn Controller.owes(self, message: Message, now: Time) -> Bool {
+  match @role {
+    :watching(watch) => now >= watch.asks_from
+      and message is :request(from, wanted)
+      and from == @id
+      and wanted == @epoch + 1
+    :commanding(command) => @may_send(message) and match message {
+      :order(order) => order.position == command.position
+      :heartbeat(_, _) | :renewal(_, _) =>
+        command.beat - command.answered_beat <= max_unanswered_beats
+      else => false
+    }
+  }
 }
 
 // Only a controller in command gives orders, and they carry its name, its epoch and its beat.
 pub spec fn Controller.may_send(self, message: Message) -> Bool {
   match message {
     :request(from, _) => from == @id
-    :order(Order { from, stamp, .. }) | :heartbeat(from, stamp) | :renewal(from, stamp) => @role
-        is :commanding(command)
-      and from == @id
-      and stamp == Stamp { epoch: @epoch, beat: command.beat }
+    :order(Order { from, stamp, .. }) | :heartbeat(from, stamp) | :renewal(from, stamp) =>
+      from == @id and @latest_stamp() == stamp
     :vote(_, _) | :denial(_, _) | :receipt(_, _, _) => false
   }
+}
+
+pub spec fn Controller.latest_stamp(self) -> Stamp? {
+  if @role is :commanding(command) { Stamp { epoch: @epoch, beat: command.beat } } else { none }
 }
 
 // Orders go out on every beat, so none has to be retried. A controller that no valve answers keeps
@@ -191,15 +209,18 @@ pub spec fn Controller.waits_from(self, stamp: Stamp, now: Time) -> Bool {
 // Only a receipt from its own epoch is an answer. An older epoch's beats are numbered apart, and a
 // late one with a high number could keep a controller that reaches no valve from making way.
 pub fn Controller.receive_receipt(edit self, newest: Stamp, now: Time) {
-  claim @has_learned(old self, newest.epoch)
-  claim if newest.epoch < old @epoch { self == old self }
-  claim if newest.epoch == old @epoch and (old @role) is :commanding(before) {
-    @role
-      == :commanding(Command { ..before, answered_beat: max(before.answered_beat, newest.beat) })
-  }
+  claim @has_noted_receipt(old self, newest)
 
   @learn_epoch(newest.epoch, now)
   if newest.epoch == @epoch and edit @role is :commanding(command) {
     command.answered_beat = max(command.answered_beat, newest.beat)
   }
+}
+
+pub spec fn Controller.has_noted_receipt(self, before: Controller, newest: Stamp) -> Bool {
+  if newest.epoch > before.epoch { return @has_learned(before, newest.epoch) }
+  :commanding(command) = before.role else return self == before
+  if newest.epoch < before.epoch { return self == before }
+  answered_beat = max(command.answered_beat, newest.beat)
+  @epoch == before.epoch and @role == :commanding(Command { ..command, answered_beat })
 }

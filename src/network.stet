@@ -96,6 +96,19 @@ pub spec fn Network.has_launched(self, before: Network, messages: [Message]) -> 
   }
 }
 
+// The same for all that was sent since, except that the next message to arrive may have left.
+pub spec fn Network.has_passed_on(self, before: Network) -> Bool {
+  every message: Message {
+    is_new = @sent_since(before).has(message)
+    if @is_in_flight(message) {
+      is_new or before.is_in_flight(message)
+    } else {
+      not (is_new and @is_lossless())
+        and (not before.is_in_flight(message) or before.next_message() == message)
+    }
+  }
+}
+
 fn Network.happens(edit self, chance: Percent) -> Bool { @rng.below(100) < chance }
 
 fn Network.launch(edit self, message: Message, now: Time) {
