@@ -47,6 +47,23 @@ pub type Cluster {
   claim every valve in @valves { valve.newest.epoch <= @witness.term.epoch }
   claim every message in @network.history { epoch_told(message) <= @witness.term.epoch }
 
+  // A commander's next order is news to every valve that hasn't seen a newer epoch. That's so
+  // because a valve only knows beats that were sent, and a controller never uses a beat twice.
+  claim every valve in @valves {
+    valve.newest == Stamp {} or any message in @network.history {
+      message is :order(order) and order.stamp == valve.newest
+    }
+  }
+
+  claim every message in @network.history {
+    if message is :order(order) { @controllers[Int(order.from)].has_reached(order.stamp) }
+  }
+
+  // Nobody has asked for more than the next epoch, so a grant makes every earlier request stale.
+  claim every message in @network.history {
+    if message is :request(_, wanted) { wanted <= @witness.term.epoch + 1 }
+  }
+
   // A commander never counts a beat as answered unless a valve has got at least that far.
   claim every controller in @controllers {
     if controller.role is :commanding(command) and command.answered_beat > 0 {
@@ -85,6 +102,16 @@ pub type Cluster {
 
   claim every pub method {
     every message in @network.sent_since(old @network) { @is_running(message.route().0) }
+  }
+
+  // A commander that stays up only gives up its epoch once the witness has granted a newer one.
+  claim every pub method except [crash, restart] {
+    every id: ControllerId {
+      before = (old self).controller(id)
+      if before.is_in_command() and before.epoch == old @witness.term.epoch {
+        @controller(id).is_in_command() and @controller(id).epoch == before.epoch
+      }
+    }
   }
 
   // Only a message, or its own crash or restart, can put off a node's wait. `deliver` says which
@@ -334,4 +361,19 @@ pub proof fn no_epoch_has_two_commanders(cluster: Cluster, a: Order, b: Order) {
   require cluster.network.history.has(:order(a)), cluster.network.history.has(:order(b))
 
   claim if a.stamp.epoch == b.stamp.epoch { a.from == b.from }
+}
+
+// A takeover is no use if the valves take the new commander's orders for repeats. They never do.
+pub proof fn no_valve_is_ahead_of_its_commander(cluster: Cluster, id: ControllerId, to: ValveId) {
+  claim if cluster.controller(id).latest_stamp() is some(latest) {
+    newest = cluster.valve(to).newest
+    newest.epoch > latest.epoch or not newest.is_after(latest)
+  }
+
+  commander = cluster.controllers[Int(id)]
+  if not commander.is_in_command() { return }
+  prove cluster.network.history.has(:vote(id, commander.epoch))
+  prove every message in cluster.network.history {
+    if message is :order(order) and order.stamp.epoch == commander.epoch { order.from == id }
+  }
 }

@@ -135,6 +135,11 @@ pub spec fn Controller.latest_stamp(self) -> Stamp? {
   if @role is :commanding(command) { Stamp { epoch: @epoch, beat: command.beat } } else { none }
 }
 
+// It will never send this stamp again, or an earlier one.
+pub spec fn Controller.has_reached(self, stamp: Stamp) -> Bool {
+  if @latest_stamp() is some(latest) { not stamp.is_after(latest) } else { stamp.epoch <= @epoch }
+}
+
 // Orders go out on every beat, so none has to be retried. A controller that no valve answers keeps
 // trying them, but falls silent toward the others, so that its partner can have a turn.
 fn Command.messages(self, from: ControllerId, epoch: Epoch) -> List<Message> {
