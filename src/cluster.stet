@@ -157,6 +157,21 @@ pub fn Cluster.controller(self, id: ControllerId) -> Controller { @controllers[I
 pub fn Cluster.valve(self, id: ValveId) -> Valve { @valves[Int(id)] }
 pub fn Cluster.is_running(self, node: Node) -> Bool { not @down.has(node) }
 
+// Runs one beat of every node that has one.
+pub fn Cluster.tick(edit self, temperature: Celsius, now: Time) {
+  claim every id: ControllerId {
+    if @is_running(:controller(id)) {
+      @controller(id).has_ticked((old self).controller(id), temperature)
+    }
+  }
+
+  claim every id: ValveId { @valve(id).has_ticked((old self).valve(id), now) }
+
+  @tick_controller(:primary, temperature, now)
+  @tick_controller(:standby, temperature, now)
+  for edit valve in @valves { valve.tick(now) }
+}
+
 // Runs one beat of a controller, which reads the temperature from a probe of its own.
 pub fn Cluster.tick_controller(edit self, id: ControllerId, temperature: Celsius, now: Time) {
   claim @has_changed_only(old self, :controller(id))
@@ -176,8 +191,6 @@ pub fn Cluster.tick_controller(edit self, id: ControllerId, temperature: Celsius
   messages = @controllers[Int(id)].tick(temperature, now)
   @network.send_all(messages, now)
 }
-
-pub fn Cluster.tick_valve(edit self, id: ValveId, now: Time) { @valves[Int(id)].tick(now) }
 
 // Hands the next message to its recipient. Returns none if it doesn't get there.
 pub fn Cluster.deliver(edit self, now: Time) -> Delivery? {

@@ -3,7 +3,7 @@ import random
 import ./cluster { Cluster, Delivery }
 import ./faults { Fault, Scheduled }
 import ./network { Conditions, Traffic }
-import ./protocol { ControllerId, Node, Time, ValveId, beat_interval }
+import ./protocol { ControllerId, Node, Time, beat_interval }
 import ./tank
 import ./thermostat { Celsius }
 
@@ -72,8 +72,7 @@ fn World.take_step(edit self, step: Step, now: Time) -> Event? {
 
 // The nodes act on the present temperature, and then the tank moves on to the next beat's.
 fn World.beat(edit self, now: Time) -> Reading {
-  for id in ControllerId.all { @cluster.tick_controller(id, @temperature, now) }
-  for id in ValveId.all { @cluster.tick_valve(id, now) }
+  @cluster.tick(@temperature, now)
   reading = Reading {
     temperature: @temperature,
     open_valves: @cluster.valves.count(valve => valve.position == :open),

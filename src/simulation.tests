@@ -1,6 +1,6 @@
 import ./cluster { Effect }
 import ./network { Percent }
-import ./protocol { Epoch }
+import ./protocol { Epoch, ValveId }
 
 const primary: Node = :controller(:primary)
 const standby: Node = :controller(:standby)
@@ -144,6 +144,12 @@ test "a node that's down hears nothing, and says nothing" {
 test "with both valves down, no order opens them" {
   trace = ten_minutes_with([(30s, :crash(:valve(:upper))), (30s, :crash(:valve(:lower)))])
   expect trace.readings()[30..].all(reading => reading.open_valves == 0)
+}
+
+test "a valve that's cut off while open shuts 30 seconds after its last order" {
+  trace = ten_minutes_with([(30s, :isolate(:valve(:upper))), (30s, :isolate(:valve(:lower)))])
+  expect trace.readings()[30..60].all(reading => reading.open_valves == 2)
+  expect trace.readings()[60..].all(reading => reading.open_valves == 0)
 }
 
 test "a run repeats exactly, and another seed gives another run" {

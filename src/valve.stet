@@ -29,9 +29,14 @@ pub fn Valve.restart(edit self) {
 }
 
 pub fn Valve.tick(edit self, now: Time) {
-  claim @newest == old @newest
+  claim @has_ticked(old self, now)
 
   if now >= @shuts_at { @position = :shut }
+}
+
+// It's shut if its last order has run out, and otherwise it's as it was.
+pub spec fn Valve.has_ticked(self, before: Valve, now: Time) -> Bool {
+  self == if now >= before.shuts_at { Valve { ..before, position: :shut } } else { before }
 }
 
 pub fn Valve.receive(edit self, stamp: Stamp, position: Position, now: Time) -> Verdict {
@@ -42,7 +47,7 @@ pub fn Valve.receive(edit self, stamp: Stamp, position: Position, now: Time) -> 
   // It obeys every order that's news, and no other order moves it.
   claim (result == :obeyed) == stamp.is_after(old @newest)
   claim if result == :obeyed {
-    @newest == stamp and @position == position
+    @newest == stamp and @position == position and @shuts_at == now + order_lifetime
   } else {
     self == old self
   }
