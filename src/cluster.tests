@@ -70,3 +70,5 @@ test "a replaced primary is refused and steps down, even if all the others resta
 
   expect effects.has(:stepped_down(:primary, 2))
 }
+
+pub fn calm_network(edit cluster: Cluster) -> Time? { network.calm(edit cluster.network) }

@@ -58,3 +58,10 @@ test "a cut stops one link in both directions, until it's mended" {
   network.mend(:witness, :controller(:primary))
   expect network.carries(:request(:primary, 1)) and network.carries(:vote(:primary, 1))
 }
+
+// From now on nothing is lost or delayed, but what's in flight stays there. Returns when the last
+// of that will arrive.
+pub fn calm(edit network: Network) -> Time? {
+  network.conditions = Conditions { repeat: network.conditions.repeat }
+  network.in_flight.unordered().map(packet => packet.arrives).max()
+}

@@ -238,7 +238,46 @@ fn killing(victim: ControllerId, at: Time, schedule: [Scheduled]) -> List<Schedu
   schedule + ending.map(fault => Scheduled { at, fault })
 }
 
-test "whatever came before, the survivor commands both valves within 10 seconds" (
+fn Trace.until(self, end: Time) -> Trace {
+  Trace { events: @events.filter(((at, _)) => at <= end) }
+}
+
+fn Trace.since(self, start: Time) -> Trace {
+  Trace { events: @events.filter(((at, _)) => at >= start) }
+}
+
+// The controller is alone in command throughout, in one epoch.
+fn Trace.expect_reign_of(self, id: ControllerId) {
+  expect @readings().size >= 60 and @readings().all(reading => reading.in_command == [id])
+  expect @effects().all(((_, effect)) => effect is :judged(_, _))
+}
+
+fn Trace.warmest(self) -> Celsius {
+  @readings().map(reading => reading.temperature).max() else panic("no readings")
+}
+
+// The survivor has taken over for good by `settled`, on a network that then loses nothing.
+fn Trace.expect_takeover(self, survivor: ControllerId, dies: Time, settled: Time) {
+  reign = @since(settled.round_up(1s))
+  reign.expect_reign_of(survivor)
+
+  // Both valves obey every beat. The run ends before the last one's orders arrive.
+  for to in ValveId.all {
+    expect reign.readings().size - 1 == reign.effects().count(((_, effect)) => {
+      effect is :judged(order, :obeyed) and order.from == survivor and order.to == to
+    })
+  }
+
+  // The beer warms by no more than 0.012 °C for each second that the takeover may need.
+  at_death = max(@since(dies).readings()[0].temperature, 18.4)
+  expect @since(dies).warmest() <= at_death + 0.012 * (settled - dies).float_seconds()
+
+  // However far it had strayed, it comes back and stays.
+  expect @since(settled + 8m).readings().size >= 60
+  expect @since(settled + 8m).readings().all(reading => 17.6 <= reading.temperature <= 18.4)
+}
+
+test "whatever came before, the survivor commands both valves within 10 seconds, and for good" (
   seed: Int,
   steps: List<(u8, Fault)>,
   pause_ms: u16,
@@ -249,23 +288,92 @@ test "whatever came before, the survivor commands both valves within 10 seconds"
   dies = end_of(schedule) + 1ms * Int(pause_ms)
   trace = trace_of(Plan {
     seed,
-    duration: dies + 10s,
+    duration: (dies + 10m).round_up(1s),
     conditions: Conditions { repeat },
     faults: killing(victim, dies, schedule),
   })
 
-  expect trace.both_valves_obey(victim.partner(), since: dies)
+  expect trace.until(dies + 10s).both_valves_obey(victim.partner(), since: dies)
+  trace.expect_takeover(victim.partner(), dies, settled: dies + 10s)
 }
 
-test "after chaos on a rough network, the standby still takes over within a minute" {
+fn World.run_until(edit self, end: Time, edit trace: Trace) {
+  while @next_step() is (now, step) and now <= end {
+    if @take_step(step, now) is some(event) { trace.events.push((now, event)) }
+  }
+}
+
+// Kills a controller as the plan ends. The network then calms down, but the messages that it has
+// delayed still arrive. Expects a takeover within 10 seconds of the last of them.
+fn takeover_among_old_messages(plan: Plan, victim: ControllerId) -> Trace {
+  dies = plan.duration
+  var world = World.new(Plan { ..plan, faults: killing(victim, dies, plan.faults) })
+  var trace = Trace { events: [] }
+  world.run_until(dies, edit trace)
+  settled = (cluster.calm_network(edit world.cluster) else dies) + 10s
+  world.run_until((settled + 10m).round_up(1s), edit trace)
+
+  trace.expect_safe()
+  trace.expect_takeover(victim.partner(), dies, settled)
+  trace.since(dies)
+}
+
+test "old messages put off a takeover by no more than 10 seconds after the last arrives" (
+  seed: Int,
+  steps: List<(u8, Fault)>,
+  pause_ms: u16,
+  victim: ControllerId,
+  loss: Percent,
+  repeat: Percent,
+  delay: Percent,
+  max_delay_seconds: u8,
+) {
+  conditions = Conditions { loss, repeat, delay, max_delay: 1s * Int(max_delay_seconds) }
+  schedule = spaced(steps)
+  duration = end_of(schedule) + 1ms * Int(pause_ms)
+  _ = takeover_among_old_messages(Plan { seed, duration, conditions, faults: schedule }, victim)
+}
+
+test "the beer stays cool though a dead controller's late messages win an epoch or unseat its partner" {
+  slow = Conditions { loss: 10, repeat: 20, delay: 70, max_delay: 40s }
+
+  // Half the runs end in an open election, with both controllers' requests in flight.
+  election = [Fault.isolate(:witness), :restart(primary), :restart(standby)].map(
+    fault => Scheduled { at: 90s, fault }
+  )
+
+  var late_grants = 0, late_orders = 0, unseatings = 0
+  for seed in 1..=100 {
+    victim = ControllerId.all[seed % 2]
+    schedule = if seed <= 50 { chaos_until(seed, 2m) } else { chaos_until(seed, 90s) + election }
+    plan = Plan { seed, duration: 2m, conditions: slow, faults: schedule }
+    trace = takeover_among_old_messages(plan, victim)
+    expect trace.warmest() <= tank.overheats_above
+    for (_, effect) in trace.effects() {
+      if effect is :granted(to, _) and to == victim { late_grants += 1 }
+      if effect is :judged(order, :obeyed) and order.from == victim { late_orders += 1 }
+      if effect is :stepped_down(_, _) { unseatings += 1 }
+    }
+  }
+
+  // Each of these has to happen, or the runs would show little.
+  expect late_grants >= 3 and late_orders >= 3 and unseatings >= 3
+}
+
+fn chaos_until(seed: Int, end: Time) -> List<Scheduled> {
+  faults.chaos(seed, end).filter(step => step.at < end).sorted_by(step => step.at)
+}
+
+test "after chaos on a rough network, the standby takes over within a minute, and for good" {
   seed = each(1..=200)
-  schedule = faults.chaos(seed, 5m).filter(step => step.at < 5m).sorted_by(step => step.at)
   trace = trace_of(Plan {
     seed,
-    duration: 6m,
+    duration: 10m,
     conditions: rough,
-    faults: killing(:primary, 5m, schedule),
+    faults: killing(:primary, 5m, chaos_until(seed, 5m)),
   })
 
-  expect trace.both_valves_obey(:standby, since: 5m)
+  expect trace.until(6m).both_valves_obey(:standby, since: 5m)
+  trace.since(6m).expect_reign_of(:standby)
+  expect trace.warmest() <= tank.overheats_above and trace.since(7m).holds_temperature()
 }
