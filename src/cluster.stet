@@ -167,9 +167,21 @@ pub fn Cluster.tick(edit self, temperature: Celsius, now: Time) {
 
   claim every id: ValveId { @valve(id).has_ticked((old self).valve(id), now) }
 
+  // What the controllers owe joins what's in flight, unless it's lost, and nothing else does.
+  claim every message: Message {
+    is_due = (old @network).is_in_flight(message) or @is_owed(message, now)
+    if @network.is_in_flight(message) { is_due } else { not (is_due and @network.is_lossless()) }
+  }
+
   @tick_controller(:primary, temperature, now)
   @tick_controller(:standby, temperature, now)
   for edit valve in @valves { valve.tick(now) }
+}
+
+pub spec fn Cluster.is_owed(self, message: Message, now: Time) -> Bool {
+  any id: ControllerId {
+    @is_running(:controller(id)) and @controller(id).owes(message, now)
+  }
 }
 
 // Runs one beat of a controller, which reads the temperature from a probe of its own.
@@ -237,10 +249,23 @@ pub fn Cluster.deliver(edit self, now: Time) -> Delivery? {
     @witness == old @witness or @witness.term.epoch > old @witness.term.epoch
   }
 
+  // A commander that steps down waits for the usual time, and no longer.
+  claim every id: ControllerId {
+    if (old self).controller(id).is_in_command() and @controller(id).role is :watching(watch) {
+      watch.asks_from == now + silence_limit
+    }
+  }
+
   message = try @network.receive()
   (_, recipient) = message.route()
   if not @is_running(recipient) { return none }
   Delivery { message, effect: @handle(message, now) }
+}
+
+pub spec fn Cluster.waits_end_by(self, time: Time) -> Bool {
+  @witness.protected_until <= time and every id: ControllerId {
+    if @controller(id).role is :watching(watch) { watch.asks_from <= time }
+  }
 }
 
 pub spec fn Cluster.can_pass(self, from: Node, to: Node) -> Bool {
@@ -252,18 +277,26 @@ pub spec fn Cluster.has_acted_on(self, before: Cluster, message: Message, now: T
   match message {
     :request(from, wanted) => {
       is_due = wanted > before.witness.term.epoch and now >= before.witness.protected_until
-      @witness.term
-        == if is_due { Term { epoch: wanted, holder: from } } else { before.witness.term }
+      if is_due {
+        @witness.term == Term { epoch: wanted, holder: from }
+      } else {
+        @witness == before.witness
+      }
     }
-    :renewal(_, _) => @witness.term == before.witness.term
+    :renewal(_, stamp) => @witness.term == before.witness.term
+      and (before.witness.is_sign_of_life(stamp) or @witness == before.witness)
     :vote(to, epoch) => if epoch > before.controller(to).epoch {
       @controller(to).latest_stamp() == Stamp { epoch, beat: 0 }
+    } else {
+      @controller(to) == before.controller(to)
     }
     :denial(to, newest) => @controller(to).has_learned(before.controller(to), newest)
     :heartbeat(from, stamp) =>
       @controller(from.partner()).has_learned(before.controller(from.partner()), stamp.epoch)
     :order(order) => if order.stamp.is_after(before.valve(order.to).newest) {
       @valve(order.to).newest == order.stamp and @valve(order.to).position == order.position
+    } else {
+      @valve(order.to) == before.valve(order.to)
     }
     :receipt(_, to, newest) => @controller(to).has_noted_receipt(before.controller(to), newest)
   }

@@ -42,6 +42,7 @@ pub spec fn Network.is_in_flight(self, message: Message) -> Bool {
   any packet in @in_flight.items() { packet.message == message }
 }
 
+pub spec fn Network.is_quiet(self) -> Bool { @in_flight.size == 0 }
 pub spec fn Network.next_message(self) -> Message? { @in_flight.items().first()?.message }
 
 pub fn Network.new(conditions: Conditions, take rng: random.Rng) -> Network {

@@ -1,6 +1,7 @@
 import ./cluster { Effect }
 import ./network { Percent }
 import ./protocol { Epoch, ValveId }
+import ./takeover
 
 const primary: Node = :controller(:primary)
 const standby: Node = :controller(:standby)
@@ -301,6 +302,30 @@ fn World.run_until(edit self, end: Time, edit trace: Trace) {
   while @next_step() is (now, step) and now <= end {
     if @take_step(step, now) is some(event) { trace.events.push((now, event)) }
   }
+}
+
+// This ties the proof in takeover.stet to the program's own loop.
+test "with no loss or delay, a run takes the very steps that the takeover's proof covers" (
+  seed: Int,
+  steps: List<(u8, Fault)>,
+  victim: ControllerId,
+  repeat: Percent,
+) {
+  schedule = spaced(steps)
+  start = end_of(schedule).round_up(1s) + 1s
+  ending = killing(victim, start - 500ms, schedule)
+  var world =
+    World.new(Plan { seed, duration: start, conditions: Conditions { repeat }, faults: ending })
+  var trace = Trace { events: [] }
+  world.run_until(start - 500ms, edit trace)
+  var proved = copy world.cluster
+  world.run_until(start + 19500ms, edit trace)
+
+  beer = trace.since(start).readings().map(reading => reading.temperature)
+  takeover.run_beats(edit proved, victim.partner(), start, beer)
+  expect beer.size == 20 and proved.network.traffic == world.cluster.network.traffic
+  expect proved.controllers == world.cluster.controllers
+  expect proved.witness == world.cluster.witness and proved.valves == world.cluster.valves
 }
 
 // Kills a controller as the plan ends. The network then calms down, but the messages that it has

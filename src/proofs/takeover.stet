@@ -1,0 +1,183 @@
+// What's in flight during one beat of a takeover, and why each delivery keeps it on course.
+part of takeover
+
+// `before` is the cluster as the beat found it.
+spec fn is_under_way(
+  cluster: Cluster,
+  before: Cluster,
+  id: ControllerId,
+  temperature: Celsius,
+  now: Time,
+) -> Bool {
+  if has_the_say(before, id) {
+    is_being_obeyed(cluster, id, temperature)
+  } else if before.controller(id).is_in_command() {
+    is_being_refused(cluster, before, id, now)
+  } else {
+    is_being_answered(cluster, before, id, now)
+  }
+}
+
+// What `deliver` claims, as far as it bears on the survivor.
+spec fn is_delivery(before: Cluster, after: Cluster, id: ControllerId, at: Time) -> Bool {
+  next = before.network.next_message() else return false
+  (from, to) = next.route()
+  arrives = before.can_pass(from, to)
+  reply = if arrives { after.reply_to(next) } else { [] }
+  is_sole_survivor(after, id)
+    and before.network.is_in_flight(next)
+    and after.controller(id.partner()) == before.controller(id.partner())
+    and (every node: Node {
+      (arrives and node == to) or after.has_left_alone(before, node)
+    })
+    and (not arrives or after.has_acted_on(before, next, at))
+    and (next is :heartbeat(_, _) or after.controller(id).keeps_wait(before.controller(id)))
+    and (not before.controller(id).is_in_command()
+      or after.controller(id).is_in_command()
+      or has_stepped_down(after, id, at + 5s))
+    and every message: Message {
+      if after.network.is_in_flight(message) {
+        before.network.is_in_flight(message) or reply == [message]
+      } else {
+        (not before.network.is_in_flight(message) or message == next) and reply != [message]
+      }
+    }
+}
+
+proof fn beat_begins(
+  before: Cluster,
+  cluster: Cluster,
+  id: ControllerId,
+  temperature: Celsius,
+  now: Time,
+) {
+  require cluster.witness == before.witness
+  require cluster.controller(id).has_ticked(before.controller(id), temperature)
+  require every to: ValveId { cluster.valve(to).newest == before.valve(to).newest }
+  require every message: Message {
+    cluster.network.is_in_flight(message) == cluster.controller(id).owes(message, now)
+  }
+
+  // The beat would have panicked if there were no next epoch to ask for.
+  require if is_due(before, id, now) { before.controller(id).epoch < Int.max_value() }
+
+  claim is_under_way(cluster, before, id, temperature, now)
+
+  no_valve_is_ahead_of_its_commander(before, id, :upper)
+  no_valve_is_ahead_of_its_commander(before, id, :lower)
+}
+
+proof fn beat_goes_on(
+  before: Cluster,
+  previous: Cluster,
+  cluster: Cluster,
+  id: ControllerId,
+  temperature: Celsius,
+  now: Time,
+  at: Time,
+) {
+  require is_sole_survivor(previous, id),
+    is_delivery(previous, cluster, id, at),
+    now <= at <= now + 1s
+  require is_under_way(previous, before, id, temperature, now)
+
+  claim is_under_way(cluster, before, id, temperature, now)
+
+  if has_the_say(before, id) {
+    prove is_being_obeyed(cluster, id, temperature)
+  } else if before.controller(id).is_in_command() {
+    prove is_being_refused(cluster, before, id, now)
+  } else {
+    prove is_being_answered(cluster, before, id, now)
+  }
+}
+
+// Each valve has obeyed this beat's order or is about to, and nothing in flight can spoil that.
+spec fn is_being_obeyed(cluster: Cluster, id: ControllerId, temperature: Celsius) -> Bool {
+  :commanding(command) = cluster.controller(id).role else return false
+  stamp = Stamp { epoch: cluster.controller(id).epoch, beat: command.beat }
+  position = command.position
+  thermostat.suits(position, temperature)
+    and (every to: ValveId {
+      valve = cluster.valve(to)
+      if stamp.is_after(valve.newest) {
+        cluster.network.is_in_flight(:order(Order { from: id, to, stamp, position }))
+      } else {
+        valve.newest == stamp and valve.position == position
+      }
+    })
+    and every message: Message {
+      if cluster.network.is_in_flight(message) {
+        match message {
+          :order(order) => order == Order { from: id, to: order.to, stamp, position }
+          :receipt(_, _, newest) => newest == stamp
+          :heartbeat(from, _) | :renewal(from, _) => from == id
+          else => false
+        }
+      }
+    }
+}
+
+// It has stepped down, or an order or a receipt is in flight that will make it.
+spec fn is_being_refused(cluster: Cluster, before: Cluster, id: ControllerId, now: Time) -> Bool {
+  epoch = before.controller(id).epoch
+  cluster.witness == before.witness
+    and epoch < cluster.witness.term.epoch
+    and (has_stepped_down(cluster, id, now + 6s)
+      or (cluster.controller(id).is_in_command()
+        and cluster.controller(id).epoch == epoch
+        and (will_refuse(cluster, id, :upper) or will_refuse(cluster, id, :lower))))
+    and every message: Message {
+      if cluster.network.is_in_flight(message) {
+        match message {
+          :order(order) => order.from == id and order.stamp.epoch == epoch
+          :heartbeat(from, stamp) | :renewal(from, stamp) => from == id and stamp.epoch == epoch
+          :receipt(_, _, _) => true
+          else => false
+        }
+      }
+    }
+}
+
+spec fn will_refuse(cluster: Cluster, id: ControllerId, to: ValveId) -> Bool {
+  :commanding(command) = cluster.controller(id).role else return false
+  stamp = Stamp { epoch: cluster.controller(id).epoch, beat: command.beat }
+  order = Order { from: id, to, stamp, position: command.position }
+  newest = cluster.valve(to).newest
+  newest.epoch > stamp.epoch
+    and (cluster.network.is_in_flight(:order(order))
+      or cluster.network.is_in_flight(:receipt(to, id, newest)))
+}
+
+// Its request, if it made one, is on its way to the witness, or the answer is on its way back.
+spec fn is_being_answered(cluster: Cluster, before: Cluster, id: ControllerId, now: Time) -> Bool {
+  known = before.controller(id).epoch
+  newest = cluster.witness.term.epoch
+  is_holder = cluster.witness.term.holder == id
+  is_answer_coming = cluster.controller(id).epoch < newest
+    and cluster.network.is_in_flight(
+      if is_holder { :vote(id, newest) } else { :denial(id, newest) }
+    )
+  is_asking = known < Int.max_value() and cluster.network.is_in_flight(:request(id, known + 1))
+  has_caught_up = known < newest and is_up_to_date(cluster, id)
+
+  (if cluster.controller(id).is_in_command() {
+    has_caught_up and is_holder
+  } else {
+    cluster.controller(id).role == before.controller(id).role
+      and (cluster.controller(id).epoch == known or has_caught_up)
+      and (cluster.witness == before.witness
+        or (is_holder and newest == known + 1 and is_answer_coming))
+      and (not is_due(before, id, now) or has_caught_up or is_answer_coming or is_asking)
+  })
+    and every message: Message {
+      if cluster.network.is_in_flight(message) {
+        match message {
+          :request(from, wanted) => from == id and wanted == known + 1
+          :vote(to, epoch) => to == id and (epoch <= known or (epoch == newest and is_holder))
+          :denial(to, epoch) => to == id and (epoch <= known or (epoch == newest and not is_holder))
+          else => false
+        }
+      }
+    }
+}

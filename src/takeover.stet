@@ -1,0 +1,132 @@
+// Proves that the steps of a takeover add up to one. The program doesn't call this module.
+//
+// It runs the real cluster a beat at a time, on a network that loses nothing and delivers each
+// beat's messages and replies before the next beat. They may come in any order, or twice.
+part proofs/takeover
+
+import ./cluster { Cluster, no_valve_is_ahead_of_its_commander }
+import ./protocol { ControllerId, Message, Node, Order, Stamp, Time, ValveId, beat_interval }
+import ./thermostat { Celsius }
+
+// Runs one beat for each temperature, the first at `start`. The cluster may have had any past, so
+// long as its old messages have all arrived. A wait that began by `start` ends within 5 s of it.
+pub fn run_beats(edit cluster: Cluster, survivor: ControllerId, start: Time, beer: [Celsius]) {
+  proved require is_sole_survivor(cluster, survivor), cluster.network.is_quiet()
+  proved require cluster.waits_end_by(start + 5s)
+
+  // On the ninth beat, and on every one after it, both valves do as the survivor says.
+  claim if beer.size >= 9 { is_obeyed(cluster, survivor, beer[beer.size - 1]) }
+
+  var now = start
+  for beat, temperature in beer {
+    invariant is_sole_survivor(cluster, survivor) and cluster.network.is_quiet()
+    invariant now >= start + 1s * min(beat, 6) and (beat > 0 or now == start)
+    invariant has_the_say(cluster, survivor) or is_on_course(cluster, survivor, start, beat)
+    invariant if beat >= 9 { is_obeyed(cluster, survivor, beer[beat - 1]) }
+
+    run_beat(edit cluster, survivor, temperature, now)
+    now += beat_interval
+  }
+}
+
+// Its partner is down, and it can reach the witness and both valves.
+pub spec fn is_sole_survivor(cluster: Cluster, id: ControllerId) -> Bool {
+  cluster.network.is_lossless()
+    and not cluster.is_running(:controller(id.partner()))
+    and are_in_touch(cluster, :controller(id), :witness)
+    and are_in_touch(cluster, :controller(id), :valve(:upper))
+    and are_in_touch(cluster, :controller(id), :valve(:lower))
+}
+
+spec fn are_in_touch(cluster: Cluster, a: Node, b: Node) -> Bool {
+  cluster.can_pass(a, b) and cluster.can_pass(b, a)
+}
+
+// Both valves have obeyed its latest beat. They're open if the beer is warm, and shut if it's cold.
+pub spec fn is_obeyed(cluster: Cluster, id: ControllerId, temperature: Celsius) -> Bool {
+  every to: ValveId {
+    cluster.controller(id).latest_stamp() == cluster.valve(to).newest
+      and thermostat.suits(cluster.valve(to).position, temperature)
+  }
+}
+
+// It's in command, and no valve has seen a newer epoch.
+spec fn has_the_say(cluster: Cluster, id: ControllerId) -> Bool {
+  cluster.controller(id).is_in_command()
+    and cluster.valve(:upper).newest.epoch <= cluster.controller(id).epoch
+    and cluster.valve(:lower).newest.epoch <= cluster.controller(id).epoch
+}
+
+// Counting from 0, the slowest way is to be refused on beat 0, wait until beat 6, learn the newest
+// epoch from a denial, and get the vote on beat 7.
+spec fn is_on_course(cluster: Cluster, id: ControllerId, start: Time, beat: Int) -> Bool {
+  if beat == 0 { return cluster.waits_end_by(start + 5s) }
+  not cluster.controller(id).is_in_command()
+    and cluster.waits_end_by(start + 6s)
+    and (beat <= 6 or (beat == 7 and is_up_to_date(cluster, id)))
+}
+
+spec fn is_up_to_date(cluster: Cluster, id: ControllerId) -> Bool {
+  cluster.controller(id).epoch == cluster.witness.term.epoch
+}
+
+// Runs one beat, and delivers its messages and their replies.
+fn run_beat(edit cluster: Cluster, id: ControllerId, temperature: Celsius, now: Time) {
+  proved require is_sole_survivor(cluster, id), cluster.network.is_quiet()
+
+  claim is_sole_survivor(cluster, id) and cluster.network.is_quiet()
+  claim cluster.controller(id.partner()) == (old cluster).controller(id.partner())
+
+  // One that has the say keeps it.
+  claim if has_the_say(old cluster, id) {
+    has_the_say(cluster, id) and is_obeyed(cluster, id, temperature)
+  }
+
+  // A replaced commander steps down.
+  claim if (old cluster).controller(id).is_in_command() and not has_the_say(old cluster, id) {
+    cluster.witness == (old cluster).witness and has_stepped_down(cluster, id, now + 6s)
+  }
+
+  // One that's waiting gets the say, or goes on waiting. Once it's due, it at least catches up.
+  claim if not (old cluster).controller(id).is_in_command() and not has_the_say(cluster, id) {
+    cluster.witness == (old cluster).witness
+      and cluster.controller(id).role == (old cluster).controller(id).role
+      and if is_due(old cluster, id, now) {
+        is_up_to_date(cluster, id) and not is_up_to_date(old cluster, id)
+      }
+  }
+
+  spec before = cluster
+  cluster.tick(temperature, now)
+  proof beat_begins(before, cluster, id, temperature, now)
+  while cluster.network.next_arrival() is some(arrives) {
+    invariant is_sole_survivor(cluster, id)
+    invariant cluster.controller(id.partner()) == before.controller(id.partner())
+    invariant is_under_way(cluster, before, id, temperature, now)
+
+    spec previous = cluster
+    at = arrives.clamp(now, now + beat_interval)
+    deliver_next(edit cluster, id, at)
+    proof beat_goes_on(before, previous, cluster, id, temperature, now, at)
+  }
+}
+
+// This is a function of its own so that the proof of one delivery stays small.
+fn deliver_next(edit cluster: Cluster, id: ControllerId, at: Time) {
+  proved require is_sole_survivor(cluster, id), not cluster.network.is_quiet()
+
+  claim is_delivery(old cluster, cluster, id, at)
+
+  _ = cluster.deliver(at)
+}
+
+spec fn has_stepped_down(cluster: Cluster, id: ControllerId, asks_by: Time) -> Bool {
+  cluster.controller(id).role is :watching(watch) and watch.asks_from <= asks_by
+}
+
+// Its own wait is over, and so is the witness's.
+spec fn is_due(cluster: Cluster, id: ControllerId, now: Time) -> Bool {
+  cluster.controller(id).role is :watching(watch)
+    and now >= watch.asks_from
+    and now >= cluster.witness.protected_until
+}
