@@ -398,8 +398,19 @@ pub spec fn Cluster.has_changed_only(self, before: Cluster, node: Node) -> Bool 
   every other: Node { other == node or @has_left_alone(before, other) }
 }
 
-pub fn Cluster.cut(edit self, a: Node, b: Node) { @network.cut(a, b) }
-pub fn Cluster.mend(edit self, a: Node, b: Node) { @network.mend(a, b) }
+pub fn Cluster.cut(edit self, a: Node, b: Node) {
+  claim @network.is_cut(a, b) and @network.is_cut(b, a)
+  claim @network.has_changed_only_link(old @network, a, b)
+
+  @network.cut(a, b)
+}
+
+pub fn Cluster.mend(edit self, a: Node, b: Node) {
+  claim not @network.is_cut(a, b) and not @network.is_cut(b, a)
+  claim @network.has_changed_only_link(old @network, a, b)
+
+  @network.mend(a, b)
+}
 
 // The harm that all this prevents: the two controllers never share an epoch, so a valve can always
 // tell which of them has been replaced.

@@ -85,6 +85,20 @@ fn World.beat(edit self, now: Time) -> Reading {
 }
 
 fn apply(edit cluster: Cluster, fault: Fault, now: Time) {
+  claim match fault {
+    :crash(node) =>
+      not cluster.is_running(node) and cluster.has_only_its_disk(old cluster, node, now)
+    :restart(node) => cluster.is_running(node) and cluster.has_only_its_disk(old cluster, node, now)
+    else => every node: Node { cluster.has_left_alone(old cluster, node) }
+  }
+
+  claim every from: Node {
+    every to: Node {
+      cluster.network.is_cut(from, to)
+        == leaves_cut(fault, from, to, (old cluster).network.is_cut(from, to))
+    }
+  }
+
   match fault {
     :crash(node) => cluster.crash(node, now)
     :restart(node) => cluster.restart(node, now)
@@ -92,5 +106,16 @@ fn apply(edit cluster: Cluster, fault: Fault, now: Time) {
     :mend(a, b) => cluster.mend(a, b)
     :isolate(node) => for other in protocol.nodes { cluster.cut(node, other) }
     :rejoin(node) => for other in protocol.nodes { cluster.mend(node, other) }
+  }
+}
+
+// Whether a link is cut after the fault.
+spec fn leaves_cut(fault: Fault, from: Node, to: Node, was_cut: Bool) -> Bool {
+  match fault {
+    :crash(_) | :restart(_) => was_cut
+    :cut(a, b) => was_cut or (from, to) == (a, b) or (from, to) == (b, a)
+    :mend(a, b) => was_cut and (from, to) != (a, b) and (from, to) != (b, a)
+    :isolate(node) => was_cut or from == node or to == node
+    :rejoin(node) => was_cut and from != node and to != node
   }
 }

@@ -153,14 +153,31 @@ test "a valve that's cut off while open shuts 30 seconds after its last order" {
   expect trace.readings()[60..].all(reading => reading.open_valves == 0)
 }
 
+test "faults with the same time happen in the order given" {
+  crash = (0s, Fault.crash(primary))
+  restart = (0s, Fault.restart(primary))
+  no_standby = (0s, Fault.crash(standby))
+  expect ten_minutes_with([crash, no_standby, restart]).terms() == [(:primary, 1)]
+  expect ten_minutes_with([restart, no_standby, crash]).terms() == []
+}
+
+test "the totals count a message to a cut link as lost, but not one to a node that's down" {
+  (fault, lost) = each((Fault.isolate(:witness), 10), (Fault.crash(:witness), 0))
+  plan = Plan { duration: 10500ms, faults: [Scheduled { at: 500ms, fault }] }
+  expect run(plan, (_, _) => {}).lost == lost
+}
+
 test "a run repeats exactly, and another seed gives another run" {
   plan = Plan { seed: each(1..4), duration: 2m, conditions: rough }
   expect trace_of(plan) == trace_of(plan)
   expect trace_of(plan) != trace_of(Plan { ..plan, seed: 0 })
 }
 
-// Checks the spec's three rules from the messages alone, without looking inside any node.
+// Checks the spec's three rules from the messages alone, without looking inside any node, and that
+// time never runs backward.
 fn Trace.expect_safe(self) {
+  expect @events.map(((at, _)) => at).is_sorted()
+
   var voted = Map<Epoch, ControllerId>(), newest_seen = Map<ValveId, Epoch>(), last_granted = 0
   for (_, event) in @events {
     :delivery(Delivery { message, effect }) = event else continue
