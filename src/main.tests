@@ -65,6 +65,28 @@ test "--chaos adds faults, which the seed repeats" with scenarios {
   })
 }
 
+test "each option reaches the run" with scenarios {
+  options = "--seed 9 --duration 3m --loss 10 --repeat 20 --delay 30 --max-delay 4s --every 7s"
+  given = Scheduled { at: 3m, fault: :crash(:witness) }  // The last instant is part of the run.
+  plan = Plan {
+    seed: 9,
+    duration: 3m,
+    conditions: Conditions { loss: 10, repeat: 20, delay: 30, max_delay: 4s },
+    faults: [given] + faults.chaos(9, 3m),
+  }
+
+  var timeline = ""
+  _ = simulation.run(plan, (now, event) => {
+    timeline.add(report.timeline(now, event, Detail { reading_interval: 7s, shows_messages: true }))
+  })
+
+  expect timeline.contains("0:03:00.000  !! crash witness\n")
+  with_tool(() => {
+    output = run_command("{options} --messages --chaos '3m crash witness'").stdout
+    expect output.starts_with("{timeline}\nFaults:")
+  })
+}
+
 test "a run in which the beer overheats exits with 1" with scenarios {
   with_tool(() => {
     outcome = run_command("--loss 100")

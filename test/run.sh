@@ -19,3 +19,11 @@ expect_text first 'never overheated'
 "$PROGRAM" --chaos --duration 30d --every 1d > chaos
 expect_text chaos 'refuses'
 expect_text chaos 'never overheated'
+
+# Output that can't be written is an error of its own.
+if [ -w /dev/full ]; then
+  code=0
+  "$PROGRAM" > /dev/full 2> error || code=$?
+  [ $code -eq 3 ] || { echo "expected exit code 3 for lost output, but got $code"; exit 1; }
+  expect_text error 'output was lost'
+fi
