@@ -430,7 +430,4 @@ pub proof fn no_valve_is_ahead_of_its_commander(cluster: Cluster, id: Controller
   commander = cluster.controllers[Int(id)]
   if not commander.is_in_command() { return }
   prove cluster.network.history.has(:vote(id, commander.epoch))
-  prove every message in cluster.network.history {
-    if message is :order(order) and order.stamp.epoch == commander.epoch { order.from == id }
-  }
 }

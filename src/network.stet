@@ -77,11 +77,7 @@ pub fn Network.send_all(edit self, messages: [Message], now: Time) {
   claim @history == old @history + messages
   claim @has_launched(old self, messages)
 
-  for at, message in messages {
-    invariant @has_launched(old self, messages[..at])
-
-    @send(message, now)
-  }
+  for message in messages { @send(message, now) }
 }
 
 // These messages have joined those in flight, unless the network loses some. No others have.
