@@ -114,8 +114,7 @@ pub type Cluster {
     }
   }
 
-  // Only a message, or its own crash or restart, can put off a node's wait. `deliver` says which
-  // do.
+  // Only a message or its own restart can put off a node's wait. `deliver` says which messages do.
   claim every pub method except [crash, restart, deliver] {
     @witness == old @witness
       and every id: ControllerId { @controller(id).keeps_wait((old self).controller(id)) }
@@ -145,6 +144,8 @@ pub type Effect =
 pub data Delivery { message: Message, effect: Effect? }
 
 pub fn Cluster.new(conditions: Conditions, take rng: random.Rng) -> Cluster {
+  claim result.waits_end_by(silence_limit)
+
   Cluster {
     controllers: [Controller.new(:primary), Controller.new(:standby)],
     witness: Witness.new(),
@@ -279,6 +280,7 @@ pub spec fn Cluster.has_acted_on(self, before: Cluster, message: Message, now: T
       is_due = wanted > before.witness.term.epoch and now >= before.witness.protected_until
       if is_due {
         @witness.term == Term { epoch: wanted, holder: from }
+          and @witness.protected_until == now + silence_limit
       } else {
         @witness == before.witness
       }

@@ -376,7 +376,7 @@ test "old messages put off a takeover by no more than 10 seconds after the last 
   _ = takeover_among_old_messages(Plan { seed, duration, conditions, faults: schedule }, victim)
 }
 
-test "the beer stays cool though a dead controller's late messages win an epoch or unseat its partner" {
+test "the beer stays cool though late messages win an epoch or unseat the survivor" {
   slow = Conditions { loss: 10, repeat: 20, delay: 70, max_delay: 40s }
 
   // Half the runs end in an open election, with both controllers' requests in flight.
