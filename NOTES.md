@@ -25,8 +25,11 @@
 - A controller that restarts never resumes its epoch. It listens for 5 s, and then asks for a new one.
 - A witness that restarts grants no new epoch for 5 s, in case the holder is alive.
 - A heartbeat or a renewal that's repeated, or older than one already heard, is no sign of life.
+  A node that restarts forgets which ones it has heard.
+- A dead controller's delayed messages count like any others. They can put off the takeover, and its
+  request can even win it an epoch, which its partner then replaces.
 - A controller that no valve has answered for 5 s keeps sending orders, but stops its heartbeats and
-  renewals, so that its partner can take over.
+  renewals, so that its partner can take over. A receipt from an older epoch is no answer.
 - A replaced controller that's cut off still thinks it's in command. A reading then says "both claim
   command", and a valve obeys the old one only until it hears from the new one.
 - The valves are ordered open above 18.3 °C and shut below 17.7 °C. Either one can cool the tank

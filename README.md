@@ -68,18 +68,45 @@ the disk survives.
   controllers never give orders in the same epoch.
 - A valve never forgets an epoch that it has seen. It refuses every order from an older one, and
   such an order doesn't move it.
-- No valve has seen an epoch that the witness hasn't reached, so the next one is never too old.
+- No valve has seen an epoch that the witness hasn't reached, so the next one is never too old. Nor
+  does a valve ever take a commander's new order for a repeat.
+- A crash or a restart leaves a node with only its disk. A valve is then shut, and a controller or
+  the witness begins a full wait. A node that's down stays as it is, and sends nothing.
+- Apart from its own restart, only a new heartbeat from its partner puts off a controller's wait, and
+  only a new renewal or a new epoch puts off the witness's. A denial or an echo doesn't.
+- Unless it crashes or restarts, a commander keeps its epoch until the witness grants a newer one.
+- A commander stops its heartbeats and renewals just while its last few beats are all unanswered.
+  A receipt from an older epoch is no answer, and no beat counts before a valve has got that far.
+- Each beat hands the network just the messages that a controller owes. One that isn't lost stays in
+  flight until its turn, and then its recipient acts on it and replies, unless it's down or the link
+  is cut. Each fault cuts or mends just the links that it names.
 
-The single steps of a takeover are proved too. A controller whose wait is over asks for the next
-epoch, the witness grants a new epoch once its own wait is over, a new vote puts a controller in
-command, it then orders both valves open if the beer is warm, and a valve obeys any newer order.
+**The takeover** is proved in [src/takeover.stet](src/takeover.stet). Say that one controller is
+down, and the other can reach the witness and both valves. Whatever came before, on the ninth beat
+and on every one after it, the survivor is in command and both valves obey it. They're open if the
+beer is above 18.3 °C, and shut if it's below 17.7 °C. That proof stops in these places:
+- It counts from a beat at which no old message is still in flight, and no wait has more than 5 s to
+  run. Every wait is set to 5 s, so that holds as long as time doesn't run backward.
+- From then on there's no new fault, nothing is lost, and each beat's messages and replies arrive
+  before the next beat. They may come in any order, or twice.
+- It drives the real cluster with a loop of its own, and doesn't show that a beat's deliveries end.
+  That the program's loop takes the same steps is only tested.
+
+No proof covers a run that panics, as one would if an epoch or a beat overflowed.
 
 ## What's only tested
-- **That those steps add up to a takeover in time.** After generated crashes and cuts, both valves
-  obey the survivor within 10 s if no message is lost or delayed. With 20% lost and 10% delayed by
-  up to 10 s, they do within a minute on each of 200 seeds. A network that loses enough can hold off
+- **The takeover's time in seconds.** After generated crashes and cuts, both valves obey the survivor
+  within 10 s if no message is lost or delayed. If delayed messages are still in flight when the
+  network calms down, they do within 10 s of the last one's arrival. In both cases the survivor then
+  keeps its epoch for the ten minutes that the run goes on, and the valves obey every beat.
+- **A takeover on a network that stays bad.** With 20% lost and 10% delayed by up to 10 s, it takes
+  under a minute and lasts, on each of 200 seeds. A network that loses or delays enough can hold off
   a takeover for any length of time.
-- That the beer stays cool, including through a simulated month of `--chaos`.
-- The timeouts' lengths, the network's rates, the tank, the command line and the report.
+- **That the beer stays cool.** In the generated takeovers it warms for no longer than their deadline
+  allows, and settles between 17.6 and 18.4 °C. It doesn't overheat on those 200 seeds, or in a
+  simulated month of `--chaos`.
+- That the partner takes over from a commander that's alive but reaches no valve.
+- That faults, messages and beats happen in order of time.
+- The timeouts' exact lengths, the network's rates, the tank, the command line and the report.
 - That a run repeats exactly. The compiler also checks that the simulation reads no real clock and
   no outside randomness.
