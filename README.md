@@ -102,8 +102,8 @@ No proof covers a run that panics, as one would if an epoch or a beat overflowed
 - **A takeover on a network that stays bad.** With 20% lost and 10% delayed by up to 10 s, it takes
   under a minute and lasts, on each of 200 seeds. A network that loses or delays enough can hold off
   a takeover for any length of time.
-- **That the beer stays cool.** In the generated takeovers it warms for no longer than their deadline
-  allows, and settles between 17.6 and 18.4 °C. It doesn't overheat on those 200 seeds, or in a
+- **That the beer stays cool.** In the generated takeovers it warms by no more than it could in the
+  time allowed, and settles between 17.6 and 18.4 °C. It doesn't overheat on those 200 seeds, or in a
   simulated month of `--chaos`.
 - That the partner takes over from a commander that's alive but reaches no valve.
 - That faults, messages and beats happen in order of time.
