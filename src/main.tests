@@ -95,6 +95,20 @@ test "a run in which the beer overheats exits with 1" with scenarios {
   })
 }
 
+test "a gap that's still open counts up to the run's last instant" with scenarios {
+  with_tool(() => {
+    expect run_command("--loss 100 --duration 10.9s").stdout
+      .contains("at most 10.9 s with no order")
+  })
+}
+
+test "a gap is rounded up, since the report says that it's at most that long" with scenarios {
+  with_tool(() => {
+    output = run_command("--loss 100 --duration 10.04s '10.04s crash witness'").stdout
+    expect output.contains("at most 10.1 s with no order")
+  })
+}
+
 test "a wrong command line exits with 2, and says why" with scenarios {
   with_tool(() => {
     expect run_command("'1m crash x'") == usage_error(
