@@ -30,7 +30,7 @@ test "a failover is reported in full" with scenarios {
     Messages:  1,231 sent, 361 lost, 49 delayed, 56 repeated
     Epochs:    2 granted
     Orders:    316 obeyed, 26 late or repeated, 2 refused for an old epoch
-    Gap:       at most 7.0 s with no order obeyed
+    Gap:       at most 7.1 s with no order obeyed
     Beer:      17.64 to 18.32 °C, never overheated
 
     """

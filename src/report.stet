@@ -23,6 +23,7 @@ pub fn timeline(now: Time, event: Event, detail: Detail) -> Text {
     :reading(reading) => if now.round_down(detail.reading_interval) == now {
       lines.push(reading_text(reading))
     }
+    :end => {}
   }
 
   lines.map(line => "{clock(now)}  {line}\n").join("")
@@ -87,7 +88,7 @@ pub fn totals(summary: Summary, traffic: Traffic) -> Text {
     Messages:  {traffic_text(traffic)}
     Epochs:    {summary.epochs.with_commas()} granted
     Orders:    {orders_text(summary)}
-    Gap:       at most {summary.longest_unattended.float_seconds().to_fixed(1)} s with no order obeyed
+    Gap:       {gap_text(summary)}
     Beer:      {beer_text(summary)}
 
     """
@@ -101,6 +102,11 @@ fn traffic_text(traffic: Traffic) -> Text {
 fn orders_text(summary: Summary) -> Text {
   "{summary.obeyed.with_commas()} obeyed, {summary.ignored.with_commas()} late or repeated, "
     + "{summary.refused.with_commas()} refused for an old epoch"
+}
+
+fn gap_text(summary: Summary) -> Text {
+  seconds = summary.longest_unattended.round_up(100ms).float_seconds()
+  "at most {seconds.to_fixed(1)} s with no order obeyed"
 }
 
 fn beer_text(summary: Summary) -> Text {

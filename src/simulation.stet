@@ -20,15 +20,19 @@ pub type Event =
   | fault(Fault)
   | delivery(Delivery)
   | reading(Reading)  // There's one on every beat.
+  | end               // This comes last, at the plan's last instant.
 
 // Tells `observe` of each event, up to and including the plan's last instant.
 pub fn run<E>(plan: Plan, observe: fn(Time, Event) fails E) -> Traffic uses nothing {
   var world = World.new(plan)
   loop {
     (now, step) = world.next_step()
-    if now > plan.duration { return world.cluster.network.traffic }
+    if now > plan.duration { break }
     if world.take_step(step, now) is some(event) { observe(now, event) }
   }
+
+  observe(plan.duration, :end)
+  world.cluster.network.traffic
 }
 
 type World {
