@@ -96,6 +96,9 @@ fn apply(edit cluster: Cluster, fault: Fault, now: Time) {
     else => every node: Node { cluster.has_left_alone(old cluster, node) }
   }
 
+  // A crash or a restart befalls just the node that it names.
+  claim if fault is :crash(node) | :restart(node) { cluster.has_changed_only(old cluster, node) }
+
   claim every from: Node {
     every to: Node {
       cluster.network.is_cut(from, to)

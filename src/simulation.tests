@@ -120,6 +120,11 @@ test "a witness that restarts puts off a takeover until it has listened for 5 se
     == [0, 95]
 }
 
+test "a wait counts from the very moment of a restart, even between two beats" {
+  trace = ten_minutes_with([(0s, :crash(standby)), (60500ms, :restart(primary))])
+  expect trace.grant_seconds() == [0, 66]
+}
+
 test "a controller that restarts listens for 5 seconds, and then needs a new epoch" {
   trace = ten_minutes_with([(0s, :crash(standby)), (1m, :restart(primary))])
   expect trace.terms() == [(:primary, 1), (:primary, 2)] and trace.grant_seconds() == [0, 65]
