@@ -4,6 +4,20 @@ import ./faults
 import ./network { Conditions, Percent }
 import ./simulation { Plan }
 
+test "the clock carries into minutes and hours, and goes on past a day" {
+  expect clock(59m + 59999ms) == "0:59:59.999"
+  expect clock(1h) == "1:00:00.000"
+  expect clock(170h + 2m + 3004ms) == "170:02:03.004"
+}
+
+test "the gauge keeps its width, however cold or hot the beer is" {
+  expect gauge(each(2.0, 17.0)) == "[....................]"
+  expect gauge(19.5) == "[##########..........]"
+  expect gauge(each(22.0, 40.0)) == "[####################]"
+}
+
+expect message_text(:denial(:standby, 3)) == "witness > standby: denial, the newest epoch is 3"
+
 // Reads the figure back from the totals.
 fn printed_gap(report: Str) -> Duration? {
   line = try report.lines().first_where(line => line.starts_with("Gap:"))
