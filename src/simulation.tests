@@ -123,6 +123,8 @@ test "a witness that restarts puts off a takeover until it has listened for 5 se
 test "a wait counts from the very moment of a restart, even between two beats" {
   trace = ten_minutes_with([(0s, :crash(standby)), (60500ms, :restart(primary))])
   expect trace.grant_seconds() == [0, 66]
+  expect ten_minutes_with([(1m, :crash(primary)), (63500ms, :restart(:witness))]).grant_seconds()
+    == [0, 69]
 }
 
 test "a controller that restarts listens for 5 seconds, and then needs a new epoch" {
