@@ -46,7 +46,7 @@ the two ends of a link. The nodes are `primary`, `standby`, `witness`, `upper-va
     tmp/main --messages --duration 3s
 
 It exits with 0, or with 1 if the beer passed 22 °C, 2 for a wrong command line, and 3 if output was
-lost.
+lost. A closed pipe, as with `| head`, ends it quietly with 141.
 
 ## How it works
 | Node | Its rules | On its disk |
@@ -70,8 +70,9 @@ the disk survives.
   such an order doesn't move it.
 - No valve has seen an epoch that the witness hasn't reached, so the next one is never too old. Nor
   does a valve ever take a commander's new order for a repeat.
-- A crash or a restart leaves a node with only its disk. A valve is then shut, and a controller or
-  the witness begins a full wait. A node that's down stays as it is, and sends nothing.
+- A crash or a restart leaves a node with only its disk, and touches no other node. A valve is then
+  shut, and a controller or the witness begins a full wait. A node that's down stays as it is, and
+  sends nothing.
 - Apart from its own restart, only a new heartbeat from its partner puts off a controller's wait, and
   only a new renewal or a new epoch puts off the witness's. A denial or an echo doesn't.
 - Unless it crashes or restarts, a commander keeps its epoch until the witness grants a newer one.
@@ -84,11 +85,14 @@ the disk survives.
 **The takeover** is proved in [src/takeover.stet](src/takeover.stet). Say that one controller is
 down, and the other can reach the witness and both valves. Whatever came before, on the ninth beat
 and on every one after it, the survivor is in command and both valves obey it. They're open if the
-beer is above 18.3 °C, and shut if it's below 17.7 °C. That proof stops in these places:
+thermostat finds the beer too warm, and shut if it finds it too cold. That proof stops in these places:
 - It counts from a beat at which no old message is still in flight, and no wait has more than 5 s to
   run. Every wait is set to 5 s, so that holds as long as time doesn't run backward.
 - From then on there's no new fault, nothing is lost, and each beat's messages and replies arrive
   before the next beat. They may come in any order, or twice.
+- It takes the thermostat's two temperatures from the code, and looks at the valves just after each
+  beat's orders. That those are 18.3 and 17.7 °C, and that a valve stays open between beats, is only
+  tested.
 - It drives the real cluster with a loop of its own, and doesn't show that a beat's deliveries end.
   That the program's loop takes the same steps is only tested.
 
