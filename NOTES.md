@@ -1,24 +1,11 @@
 # Notes
 
 ## Open questions about the spec
-- **Does the primary take command back when it returns?** The spec doesn't say. Here it doesn't:
-  whoever is in command stays there, since each handover leaves the tank unattended for a moment.
-- **What happens when the witness is down?** The controller in command carries on. If that one dies
-  too, or merely restarts, nobody takes over and the beer may overheat, because the spec puts the
-  vote first.
-- **Should a commander give way to a partner that reaches no valve?** Here it steps down on hearing of
-  any newer epoch. If it can't reach the witness it never gets command back, and the beer overheats
-  though it could have carried on. It could instead stay until a valve refuses it, at the price of
-  both claiming command for longer. To see it, run with `--duration 15m '1m cut primary witness'
-  '1m cut standby upper-valve' '1m cut standby lower-valve' '2m cut primary standby'
-  '2m10s mend primary standby'`.
-- **How bad a network must it ride out?** The waits are fixed at 5 s. With `--delay 100`, two healthy
-  controllers swap command about once a minute, though the beer stays cool. With `--loss 90`, or
-  `--delay 100 --max-delay 30m`, the beer sometimes overheats while the nodes can still reach each
-  other. Longer waits would mean fewer swaps and a slower takeover, and sending each message several
-  times would help against loss.
-- **What survives a crash?** Each node has a small disk, which is written before the node sends
-  anything and is never lost. Nodes don't lie, and the network doesn't alter messages.
+- **Should a controller that isn't in command pass on a target?** Only a commander's renewals carry
+  one. So if the commander was down when it was given, it stays unmet until the partner takes over,
+  which may be days later, and then takes effect. To see it, run with `'1m crash primary'
+  '61s target 12' '62s restart primary' '62s cut standby witness' '2m mend standby witness'
+  '8m crash primary'`.
 
 ## Rules that must always hold
 1. A controller never takes command without the witness's vote, however long its partner has been
@@ -30,8 +17,25 @@
 4. When the controller in command dies and the others can still reach each other, its partner takes
    over, and the beer doesn't overheat.
 5. The same command line always gives the same run.
+6. Once a target has taken effect, whoever wins a later epoch steers to it or a newer one, and no
+   valve ever obeys an order made for an older target than one it has already obeyed. That's so
+   whatever crashes, or is lost, delayed or repeated.
+7. A controller only ever steers to the starting 18.0 °C, or to a target that the brewer gave and the
+   witness recorded.
+8. While nothing is lost or delayed, and the newest epoch's commander stays in touch with the witness
+   and a valve, it steers to its saved target, or a newer one, within 3 s.
 
 ## Other rules
+- Each node has a small disk, which is written before the node sends anything and is never lost.
+  Nodes don't lie, and the network doesn't alter messages.
+- Whoever is in command stays there. The primary doesn't take command back when it returns.
+- While the witness is down, the controller in command carries on. If that one dies too, or merely
+  restarts, nobody takes over and the beer may overheat.
+- A commander steps down on hearing of any newer epoch, even if its partner reaches no valve. If it
+  can't reach the witness it never gets command back, and the beer may overheat.
+- The waits are fixed at 5 s, however bad the network is. With `--delay 100`, two healthy controllers
+  swap command about once a minute. With `--loss 90`, or `--delay 100 --max-delay 30m`, the beer
+  sometimes overheats while the nodes can still reach each other.
 - At the start, the primary asks for epoch 1 at once, and the standby waits 5 s. Otherwise the two
   are alike.
 - A controller that restarts never resumes its epoch. It listens for 5 s, and then asks for a new one.
@@ -46,10 +50,10 @@
 - A replaced controller that's cut off still thinks it's in command, and a valve obeys it only until
   it hears from the new one. A reading shows what the controllers think: "both claim command", or the
   old one's name alone if the new one is down.
-- The valves are ordered open above 18.3 °C and shut below 17.7 °C. Either one can cool the tank
-  alone. Each controller reads the true temperature from its own probe.
+- The valves are ordered open above the steered target plus 0.3 °C, and shut below it minus 0.3 °C.
+  Each controller reads the true temperature from its own probe.
 - A valve shuts when it crashes, and after 30 s with no new order, so that one that's cut off can't
-  chill the beer for good. With both shut, the beer overheats in about seven minutes.
+  chill the beer for good. With both shut, beer at 18 °C overheats in about seven minutes.
 - A message takes 1 to 50 ms, plus any delay. It's dropped if, as it arrives, its link is cut or its
   recipient is down. The totals count the first as lost, and not the second.
 - A repeated message counts once as sent, but each copy can count as delayed, or as lost at a cut
@@ -61,3 +65,24 @@
   one that's after the run's end is refused.
 - `--chaos` starts a trouble about every 30 s, and undoes it within 45 s. It may also undo a fault
   that was given by hand.
+
+### Targets
+- A target is from 10 to 21 °C, in digits with at most one decimal, so `12.` and `+12` are refused.
+  It follows the faults' rules for time and order, but isn't counted as one. `--chaos` gives none.
+- Of two targets, the one that happens later is newer, even with the same value. Runs start at 18.0,
+  which is older than all. A target of 18.0 that the brewer gives is like any other.
+- The brewer's panel is wired to both controllers, apart from the network. Each that's running saves
+  the target on its disk. If both are down, the target is reported as missed.
+- A commander's renewals carry its saved target while that's newer than the one it steers to.
+- The witness heeds such a renewal, even a late or repeated one, only from its newest epoch. It saves
+  the target if that's newer than its record, and either way confirms its record. A renewal from an
+  older epoch gets no reply.
+- A commander steers to a confirmed target that's newer than its present one. Other controllers
+  ignore confirmations.
+- Every vote carries the witness's record, and a controller that takes command steers to that. The
+  report says so each time, except for the starting 18.0.
+- A target takes effect when a controller first steers to it. If a newer one takes effect first, it's
+  overtaken, even if it was missed or a replaced controller steers to it later. The rest are unmet.
+- In a run that's given any target, each reading ends with the newest that has taken effect, the
+  gauge spans 2 to 22 °C, `--messages` shows the targets that votes and renewals carry, and the totals
+  count the targets. Their longest wait is among those that took effect, rounded up like the gap.
