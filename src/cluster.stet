@@ -6,7 +6,9 @@
 import random
 import ./controller { Controller, Watch }
 import ./network { Conditions, Network }
-import ./protocol { ControllerId, Epoch, Message, Node, Order, Stamp, Time, ValveId, silence_limit }
+import ./protocol {
+  ControllerId, Epoch, Message, Node, Order, Stamp, Target, Time, ValveId, silence_limit,
+}
 import ./thermostat { Celsius }
 import ./valve { Valve, Verdict }
 import ./witness { Term, Witness }
@@ -22,12 +24,12 @@ pub type Cluster {
 
   // A controller is only in command of an epoch that the witness voted it.
   claim every controller in @controllers {
-    if controller.is_in_command() { @network.history.has(:vote(controller.id, controller.epoch)) }
+    if controller.is_in_command() { has_vote(@network.history, controller.id, controller.epoch) }
   }
 
   // The same goes for every order that was ever sent.
   claim every message in @network.history {
-    if message is :order(order) { @network.history.has(:vote(order.from, order.stamp.epoch)) }
+    if message is :order(order) { has_vote(@network.history, order.from, order.stamp.epoch) }
   }
 
   // No epoch was ever voted to both controllers.
@@ -37,7 +39,7 @@ pub type Cluster {
 
   // The witness's disk accounts for every vote, which is what keeps the next one from clashing.
   claim every message in @network.history {
-    if message is :vote(to, epoch) {
+    if message is :vote(to, epoch, _) {
       epoch < @witness.term.epoch or @witness.term == Term { epoch, holder: to }
     }
   }
@@ -120,15 +122,21 @@ pub type Cluster {
       and every id: ControllerId { @controller(id).keeps_wait((old self).controller(id)) }
   }
 
+spec fn has_vote(history: [Message], id: ControllerId, epoch: Epoch) -> Bool {
+  any message in history {
+    message is :vote(to, voted, _) and to == id and voted == epoch
+  }
+}
+
 spec fn is_double_vote(a: Message, b: Message) -> Bool {
-  a is :vote(:primary, first) and b is :vote(:standby, second) and first == second
+  a is :vote(:primary, first, _) and b is :vote(:standby, second, _) and first == second
 }
 
 // The epoch that a message says has been granted.
 spec fn epoch_told(message: Message) -> Int {
   match message {
     :request(_, _) => 0
-    :vote(_, epoch) | :denial(_, epoch) => epoch
+    :vote(_, epoch, _) | :denial(_, epoch) => epoch
     :heartbeat(_, stamp) | :renewal(_, stamp) | :receipt(_, _, stamp) => stamp.epoch
     :order(order) => order.stamp.epoch
   }
@@ -137,7 +145,7 @@ spec fn epoch_told(message: Message) -> Int {
 // What came of a message, if it was anything that an onlooker would notice.
 pub type Effect =
   | granted(to: ControllerId, epoch: Epoch)
-  | took_command(ControllerId, epoch: Epoch)
+  | took_command(ControllerId, epoch: Epoch, Target)
   | stepped_down(ControllerId, newer: Epoch)
   | judged(Order, Verdict)
 
@@ -287,8 +295,9 @@ pub spec fn Cluster.has_acted_on(self, before: Cluster, message: Message, now: T
     }
     :renewal(_, stamp) => @witness.term == before.witness.term
       and (before.witness.is_sign_of_life(stamp) or @witness == before.witness)
-    :vote(to, epoch) => if epoch > before.controller(to).epoch {
+    :vote(to, epoch, record) => if epoch > before.controller(to).epoch {
       @controller(to).latest_stamp() == Stamp { epoch, beat: 0 }
+        and @controller(to).steered_target() == record
     } else {
       @controller(to) == before.controller(to)
     }
@@ -308,7 +317,11 @@ pub spec fn Cluster.has_acted_on(self, before: Cluster, message: Message, now: T
 pub spec fn Cluster.reply_to(self, message: Message) -> [Message] {
   Term { epoch, holder } = @witness.term
   match message {
-    :request(from, _) => if holder == from { [:vote(from, epoch)] } else { [:denial(from, epoch)] }
+    :request(from, _) => if holder == from {
+      [:vote(from, epoch, @witness.record)]
+    } else {
+      [:denial(from, epoch)]
+    }
     :order(order) => [:receipt(order.to, order.from, @valve(order.to).newest)]
     else => []
   }
@@ -322,7 +335,7 @@ fn Cluster.handle(edit self, message: Message, now: Time) -> Effect? {
     :request(from, wanted) => return @handle_request(from, wanted, now)
     :order(order) => return @handle_order(order, now)
     :renewal(_, stamp) => @witness.renew(stamp, now)
-    :vote(to, epoch) => @controllers[Int(to)].receive_vote(epoch)
+    :vote(to, epoch, record) => @controllers[Int(to)].receive_vote(epoch, record)
     :denial(to, newest) => @controllers[Int(to)].learn_epoch(newest, now)
     :heartbeat(from, stamp) => @controllers[Int(from.partner())].receive_heartbeat(stamp, now)
     :receipt(_, to, newest) => @controllers[Int(to)].receive_receipt(newest, now)
@@ -335,7 +348,10 @@ fn Cluster.handle_request(edit self, from: ControllerId, wanted: Epoch, now: Tim
   before = @witness.term.epoch
   is_holder = @witness.consider(from, wanted, now)
   epoch = @witness.term.epoch
-  @network.send(if is_holder { :vote(from, epoch) } else { :denial(from, epoch) }, now)
+  @network.send(
+    if is_holder { :vote(from, epoch, @witness.record) } else { :denial(from, epoch) },
+    now,
+  )
   if epoch > before { :granted(from, epoch) } else { none }
 }
 
@@ -349,7 +365,7 @@ fn Cluster.handle_order(edit self, order: Order, now: Time) -> Effect {
 
 fn change_of_command(before: Controller, after: Controller) -> Effect? {
   if after.epoch == before.epoch { return none }
-  if after.is_in_command() { return :took_command(after.id, after.epoch) }
+  if after.steered_target() is some(target) { return :took_command(after.id, after.epoch, target) }
   if before.is_in_command() { :stepped_down(after.id, after.epoch) } else { none }
 }
 
@@ -382,6 +398,7 @@ pub spec fn Cluster.has_only_its_disk(self, before: Cluster, node: Node, now: Ti
     :controller(id) => @controller(id).epoch == before.controller(id).epoch
       and @controller(id).role == :watching(Watch { asks_from: now + silence_limit })
     :witness => @witness.term == before.witness.term
+      and @witness.record == before.witness.record
       and @witness.last_renewal == Stamp {}
       and @witness.protected_until == now + silence_limit
     :valve(id) => @valve(id).newest == before.valve(id).newest and @valve(id).position == :shut
@@ -431,5 +448,5 @@ pub proof fn no_valve_is_ahead_of_its_commander(cluster: Cluster, id: Controller
 
   commander = cluster.controllers[Int(id)]
   if not commander.is_in_command() { return }
-  prove cluster.network.history.has(:vote(id, commander.epoch))
+  prove has_vote(cluster.network.history, id, commander.epoch)
 }

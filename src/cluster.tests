@@ -1,4 +1,4 @@
-import ./protocol { Stamp }
+import ./protocol { Stamp, starting_target }
 
 const warm = 19.0
 const cold = 17.0
@@ -21,7 +21,8 @@ fn Cluster.beat(edit self, id: ControllerId, temperature: Celsius, now: Time) ->
 // The primary has epoch 1, and opened both valves at 1 s.
 fn cooling_cluster() -> Cluster {
   var cluster = Cluster.new(Conditions {}, random.new(1))
-  expect cluster.beat(:primary, warm, 0s) == [:granted(:primary, 1), :took_command(:primary, 1)]
+  expect cluster.beat(:primary, warm, 0s)
+    == [:granted(:primary, 1), :took_command(:primary, 1, starting_target)]
   _ = cluster.beat(:primary, warm, 1s)
   expect cluster.valves.all(valve => valve.position == :open)
   cluster
@@ -31,7 +32,8 @@ test "the standby takes over from a dead primary" {
   var cluster = cooling_cluster()
   cluster.crash(:controller(:primary), 2s)
   expect cluster.beat(:primary, warm, 1m) == []
-  expect cluster.beat(:standby, cold, 1m) == [:granted(:standby, 2), :took_command(:standby, 2)]
+  expect cluster.beat(:standby, cold, 1m)
+    == [:granted(:standby, 2), :took_command(:standby, 2, starting_target)]
   _ = cluster.beat(:standby, cold, 61s)
   expect cluster.valves.all(valve => valve.position == :shut)
 }
@@ -49,7 +51,7 @@ test "when both ask at once, just one gets the epoch" (seed: Int) {
   cluster.tick_controller(:standby, warm, 5s)
   effects = cluster.settle(5s)
   winner = cluster.witness.term.holder else panic("nobody got a vote")
-  expect effects == [:granted(winner, 1), :took_command(winner, 1)]
+  expect effects == [:granted(winner, 1), :took_command(winner, 1, starting_target)]
 }
 
 test "a replaced primary is refused and steps down, even if all the others restart" {
@@ -63,7 +65,14 @@ test "a replaced primary is refused and steps down, even if all the others resta
 
   effects = cluster.beat(:primary, warm, 63s)
   for to in ValveId.all {
-    order = Order { from: :primary, to, stamp: Stamp { epoch: 1, beat: 2 }, position: :open }
+    order = Order {
+      from: :primary,
+      to,
+      stamp: Stamp { epoch: 1, beat: 2 },
+      position: :open,
+      target: starting_target,
+    }
+
     expect effects.has(:judged(order, :refused))
     expect cluster.valve(to).position == :shut
   }

@@ -1,7 +1,8 @@
 // A temperature controller. The primary and the standby follow the same rules, except that the
 // primary asks for the very first epoch without waiting.
 import ./protocol {
-  ControllerId, Epoch, Message, Order, Position, Stamp, Time, ValveId, beat_interval, silence_limit,
+  ControllerId, Epoch, Message, Order, Position, Stamp, Target, Time, ValveId, beat_interval,
+  silence_limit,
 }
 import ./thermostat { Celsius }
 
@@ -14,6 +15,7 @@ pub data Watch {
 }
 
 pub data Command {
+  target: Target,  // what it steers to
   beat: Size = 0,
   answered_beat: Size = 0,  // the latest that any valve has obeyed
   position: Position = :shut,
@@ -42,6 +44,10 @@ pub fn Controller.new(id: ControllerId) -> Controller {
 }
 
 pub fn Controller.is_in_command(self) -> Bool { @role is :commanding(_) }
+
+pub fn Controller.steered_target(self) -> Target? {
+  if @role is :commanding(command) { command.target } else { none }
+}
 
 pub spec fn Controller.keeps_wait(self, before: Controller) -> Bool {
   before.is_in_command() or @is_in_command() or @role == before.role
@@ -72,7 +78,8 @@ pub fn Controller.tick(edit self, temperature: Celsius, now: Time) -> List<Messa
   }
 
   // In command, it never lets a beat go by without ordering warm beer cooled.
-  claim if @is_in_command() and temperature > thermostat.open_above {
+  claim if @steered_target() is some(target)
+      and temperature > thermostat.open_above(target.setpoint) {
     every valve: ValveId {
       any message in result {
         message is :order(order) and order.to == valve and order.position == :open
@@ -87,7 +94,8 @@ pub fn Controller.tick(edit self, temperature: Celsius, now: Time) -> List<Messa
     :watching(watch) => if now >= watch.asks_from { [:request(@id, @epoch + 1)] } else { [] }
     :commanding(command) => {
       command.beat += 1
-      command.position = thermostat.next_position(command.position, temperature)
+      command.position =
+        thermostat.next_position(command.position, temperature, command.target.setpoint)
       command.messages(@id, @epoch)
     }
   }
@@ -101,7 +109,8 @@ pub spec fn Controller.has_ticked(self, before: Controller, temperature: Celsius
   @epoch == before.epoch
     and command.beat == earlier.beat + 1
     and command.answered_beat == earlier.answered_beat
-    and thermostat.suits(command.position, temperature)
+    and command.target == earlier.target
+    and thermostat.suits(command.position, temperature, command.target.setpoint)
 }
 
 // Whether the beat that it has just run calls for this message. It only shows signs of life while a
@@ -113,7 +122,7 @@ pub spec fn Controller.owes(self, message: Message, now: Time) -> Bool {
       and from == @id
       and wanted == @epoch + 1
     :commanding(command) => @may_send(message) and match message {
-      :order(order) => order.position == command.position
+      :order(order) => order.position == command.position and order.target == command.target
       :heartbeat(_, _) | :renewal(_, _) =>
         command.beat - command.answered_beat <= max_unanswered_beats
       else => false
@@ -127,7 +136,7 @@ pub spec fn Controller.may_send(self, message: Message) -> Bool {
     :request(from, _) => from == @id
     :order(Order { from, stamp, .. }) | :heartbeat(from, stamp) | :renewal(from, stamp) =>
       from == @id and @latest_stamp() == stamp
-    :vote(_, _) | :denial(_, _) | :receipt(_, _, _) => false
+    :vote(_, _, _) | :denial(_, _) | :receipt(_, _, _) => false
   }
 }
 
@@ -145,8 +154,8 @@ pub spec fn Controller.has_reached(self, stamp: Stamp) -> Bool {
 fn Command.messages(self, from: ControllerId, epoch: Epoch) -> List<Message> {
   stamp = Stamp { epoch, beat: @beat }
   var messages: List<Message> = [
-    :order(Order { from, to: :upper, stamp, position: @position }),
-    :order(Order { from, to: :lower, stamp, position: @position }),
+    :order(Order { from, to: :upper, stamp, position: @position, target: @target }),
+    :order(Order { from, to: :lower, stamp, position: @position, target: @target }),
   ]
 
   if @beat - @answered_beat <= max_unanswered_beats {
@@ -158,16 +167,16 @@ fn Command.messages(self, from: ControllerId, epoch: Epoch) -> List<Message> {
 }
 
 // This is the only way into command.
-pub fn Controller.receive_vote(edit self, epoch: Epoch) {
+pub fn Controller.receive_vote(edit self, epoch: Epoch, record: Target) {
   claim if epoch > old @epoch {
-    @epoch == epoch and @role == :commanding(Command {})
+    @epoch == epoch and @role == :commanding(Command { target: record })
   } else {
     self == old self
   }
 
   if epoch > @epoch {
     @epoch = epoch
-    @role = :commanding(Command {})
+    @role = :commanding(Command { target: record })
   }
 }
 

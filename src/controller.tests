@@ -1,24 +1,27 @@
+import ./protocol { starting_target }
+
 const warm = 19.0
 const cold = 17.0
+const cold_spell = Target { serial: 2, setpoint: 12.5 }
 
 fn primary_in_epoch_1() -> Controller {
   var controller = Controller.new(:primary)
-  controller.receive_vote(1)
+  controller.receive_vote(1, starting_target)
   controller
 }
 
-fn orders(beat: Size, position: Position) -> List<Message> {
+fn orders(beat: Size, position: Position, target: Target = starting_target) -> List<Message> {
   stamp = Stamp { epoch: 1, beat }
   [
-    :order(Order { from: :primary, to: :upper, stamp, position }),
-    :order(Order { from: :primary, to: :lower, stamp, position }),
+    :order(Order { from: :primary, to: :upper, stamp, position, target }),
+    :order(Order { from: :primary, to: :lower, stamp, position, target }),
   ]
 }
 
-fn full_beat(beat: Size, position: Position) -> List<Message> {
+fn full_beat(beat: Size, position: Position, target: Target = starting_target) -> List<Message> {
   stamp = Stamp { epoch: 1, beat }
   signs_of_life: List<Message> = [:heartbeat(:primary, stamp), :renewal(:primary, stamp)]
-  orders(beat, position) + signs_of_life
+  orders(beat, position, target) + signs_of_life
 }
 
 test "at first, the primary asks at once and the standby waits" {
@@ -61,7 +64,7 @@ test "in command, it orders both valves by the temperature" {
 test "a repeated vote doesn't start the beats again" {
   var primary = primary_in_epoch_1()
   _ = primary.tick(warm, 1s)
-  primary.receive_vote(1)
+  primary.receive_vote(1, starting_target)
   expect primary.tick(warm, 2s) == full_beat(2, :open)
 }
 
@@ -80,7 +83,7 @@ test "word of a newer epoch ends its command, wherever it comes from" {
 test "after a restart, it needs a vote for a new epoch" {
   var primary = primary_in_epoch_1()
   primary.restart(10s)
-  primary.receive_vote(1)
+  primary.receive_vote(1, starting_target)
   expect primary.tick(warm, 14s) == []
   expect primary.tick(warm, 15s) == [:request(:primary, 2)]
 }
@@ -98,7 +101,7 @@ test "it stops its heartbeats while no valve answers" {
 
 test "a late receipt from an older epoch is no answer, however high its beat" {
   var primary = Controller.new(:primary)
-  primary.receive_vote(2)
+  primary.receive_vote(2, starting_target)
   for beat in 1..=5 { _ = primary.tick(warm, 1s * beat) }
   primary.receive_receipt(Stamp { epoch: 1, beat: each(1, 5, 1000) }, 5s)
   expect primary.tick(warm, 6s).all(message => message is :order(_))
@@ -119,4 +122,12 @@ test "a denial or a stray receipt doesn't put off its request" {
   standby.learn_epoch(epoch, 14s)
   standby.receive_receipt(Stamp { epoch: epoch + 1, beat: 9 }, 14s)
   expect standby.tick(warm, 15s) == [:request(:standby, epoch + 2)]
+}
+
+test "it steers to the target in the vote that gave it command, and not a repeat's" {
+  var primary = Controller.new(:primary)
+  primary.receive_vote(1, cold_spell)
+  expect primary.tick(cold, 1s) == full_beat(1, :open, cold_spell)
+  primary.receive_vote(1, each(starting_target, Target { serial: 3, setpoint: 20.0 }))
+  expect primary.tick(12.1, 2s) == full_beat(2, :shut, cold_spell)
 }

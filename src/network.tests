@@ -1,7 +1,12 @@
+import ./protocol { starting_target }
+
 // Sends votes for the epochs from 0 to 999, a second apart.
 fn after_1000_votes(conditions: Conditions, seed: Int = 1) -> Network {
   var network = Network.new(conditions, random.new(seed))
-  for epoch in 0..1000 { network.send(:vote(:primary, epoch), 1s * epoch) }
+  for epoch in 0..1000 {
+    network.send(:vote(:primary, epoch, starting_target), 1s * epoch)
+  }
+
   network
 }
 
@@ -10,7 +15,7 @@ data Arrival { epoch: Int, latency: Duration }
 fn arrivals(take network: Network) -> List<Arrival> {
   var found = List<Arrival>()
   while network.next_arrival() is some(time) {
-    if network.receive() is some(:vote(_, epoch)) {
+    if network.receive() is some(:vote(_, epoch, _)) {
       found.push(Arrival { epoch, latency: time - 1s * epoch })
     }
   }
@@ -53,10 +58,12 @@ fn Network.carries(edit self, message: Message) -> Bool {
 test "a cut stops one link in both directions, until it's mended" {
   var network = Network.new(Conditions {}, random.new(1))
   network.cut(:controller(:primary), :witness)
-  expect not network.carries(:request(:primary, 1)) and not network.carries(:vote(:primary, 1))
+  expect not network.carries(:request(:primary, 1))
+    and not network.carries(:vote(:primary, 1, starting_target))
   expect network.carries(:request(:standby, 1))
   network.mend(:witness, :controller(:primary))
-  expect network.carries(:request(:primary, 1)) and network.carries(:vote(:primary, 1))
+  expect network.carries(:request(:primary, 1))
+    and network.carries(:vote(:primary, 1, starting_target))
 }
 
 // From now on nothing is lost or delayed, but what's in flight stays there. Returns when the last

@@ -30,12 +30,27 @@ pub const silence_limit = 5s
 // How often each controller acts.
 pub const beat_interval = 1s
 
-pub data Order { from: ControllerId, to: ValveId, stamp: Stamp, position: Position }
+// A temperature that the brewer may ask for, in °C.
+pub type Setpoint = Decimal(1) where 10 <= it <= 21
+
+// The brewer's panel numbers its targets from 1, so two with the same setpoint can be told apart.
+pub data Target { serial: Size, setpoint: Setpoint }
+
+pub const starting_target = Target { serial: 0, setpoint: 18.0 }
+
+pub fn Target.is_newer_than(self, other: Target) -> Bool {
+  claim result == (@serial > other.serial)
+
+  @serial > other.serial
+}
+
+// A valve doesn't read `target`. It says what the order was made for, so that it can be checked.
+pub data Order { from: ControllerId, to: ValveId, stamp: Stamp, position: Position, target: Target }
 
 pub type Message =
   // A controller asks the witness for an epoch, and gets a vote or a denial.
   | request(from: ControllerId, wanted: Epoch)
-  | vote(to: ControllerId, epoch: Epoch)
+  | vote(to: ControllerId, epoch: Epoch, record: Target)
   | denial(to: ControllerId, newest: Epoch)
   // The controller in command tells its partner, and the witness, that it's still at work.
   | heartbeat(from: ControllerId, stamp: Stamp)
@@ -70,7 +85,7 @@ pub fn ControllerId.partner(self) -> ControllerId {
 pub fn Message.route(self) -> (Node, Node) {
   match self {
     :request(from, _) | :renewal(from, _) => (:controller(from), :witness)
-    :vote(to, _) | :denial(to, _) => (:witness, :controller(to))
+    :vote(to, _, _) | :denial(to, _) => (:witness, :controller(to))
     :heartbeat(from, _) => (:controller(from), :controller(from.partner()))
     :order(order) => (:controller(order.from), :valve(order.to))
     :receipt(from, to, _) => (:valve(from), :controller(to))

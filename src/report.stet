@@ -39,7 +39,7 @@ fn clock(time: Time) -> Text {
 fn effect_text(effect: Effect) -> Text? {
   match effect {
     :granted(to, epoch) => "witness grants epoch {epoch} to {to.name}"
-    :took_command(id, epoch) => "{id.name} takes command in epoch {epoch}"
+    :took_command(id, epoch, _) => "{id.name} takes command in epoch {epoch}"
     :stepped_down(id, newer) => "{id.name} hears of epoch {newer} and steps down"
     :judged(order, :refused) => "{Node.valve(order.to).label()} refuses {order.from.name}'s order from epoch {order.stamp.epoch}"
     :judged(_, :obeyed | :ignored) => none
@@ -50,7 +50,7 @@ fn message_text(message: Message) -> Text {
   (from, to) = message.route()
   contents = match message {
     :request(_, wanted) => "request for epoch {wanted}"
-    :vote(_, epoch) => "vote for epoch {epoch}"
+    :vote(_, epoch, _) => "vote for epoch {epoch}"
     :denial(_, newest) => "denial, the newest epoch is {newest}"
     :heartbeat(_, stamp) => "heartbeat, {stamp_text(stamp)}"
     :renewal(_, stamp) => "renewal, {stamp_text(stamp)}"

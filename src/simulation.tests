@@ -33,7 +33,7 @@ fn Trace.readings(self) -> List<Reading> {
 // Who took command of which epoch, in order.
 fn Trace.terms(self) -> List<(ControllerId, Epoch)> {
   @effects().filter_map(((_, effect)) => {
-    if effect is :took_command(id, epoch) { (id, epoch) } else { none }
+    if effect is :took_command(id, epoch, _) { (id, epoch) } else { none }
   })
 }
 
@@ -193,8 +193,8 @@ fn Trace.expect_safe(self) {
       last_granted = epoch
     }
 
-    if message is :vote(to, epoch) { expect voted.get_or_insert(epoch, to) == to }
-    if effect is some(:took_command(id, epoch)) { expect voted.get(epoch) == id }
+    if message is :vote(to, epoch, _) { expect voted.get_or_insert(epoch, to) == to }
+    if effect is some(:took_command(id, epoch, _)) { expect voted.get(epoch) == id }
     if message is :order(order) {
       expect voted.get(order.stamp.epoch) == order.from
       edit seen = newest_seen.get_or_insert(order.to, 0)
@@ -346,7 +346,7 @@ test "with no loss or delay, a run takes the very steps that the takeover's proo
   world.run_until(start + 19500ms, edit trace)
 
   beer = trace.since(start).readings().map(reading => reading.temperature)
-  takeover.run_beats(edit proved, victim.partner(), start, beer)
+  _ = takeover.run_beats(edit proved, victim.partner(), start, beer)
   expect beer.size == 20 and proved.network.traffic == world.cluster.network.traffic
   expect proved.controllers == world.cluster.controllers
   expect proved.witness == world.cluster.witness and proved.valves == world.cluster.valves

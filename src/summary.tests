@@ -1,5 +1,5 @@
 import ./cluster { Delivery }
-import ./protocol { Order, Stamp }
+import ./protocol { Order, Stamp, starting_target }
 import ./simulation { Reading }
 import ./valve { Verdict }
 
@@ -8,7 +8,14 @@ fn reading(temperature: Celsius) -> Event {
 }
 
 fn judged(verdict: Verdict) -> Event {
-  order = Order { from: :primary, to: :upper, stamp: Stamp {}, position: :open }
+  order = Order {
+    from: :primary,
+    to: :upper,
+    stamp: Stamp {},
+    position: :open,
+    target: starting_target,
+  }
+
   :delivery(Delivery { message: :order(order), effect: :judged(order, verdict) })
 }
 

@@ -5,28 +5,39 @@
 part proofs/takeover
 
 import ./cluster { Cluster, no_valve_is_ahead_of_its_commander }
-import ./protocol { ControllerId, Message, Node, Order, Stamp, Time, ValveId, beat_interval }
+import ./protocol {
+  ControllerId, Message, Node, Order, Stamp, Target, Time, ValveId, beat_interval,
+}
 import ./thermostat { Celsius }
 
 // Runs one beat for each temperature, the first at `start`. The cluster may have had any past, so
 // long as its old messages have all arrived. A wait that began by `start` ends within 5 s of it.
-pub fn run_beats(edit cluster: Cluster, survivor: ControllerId, start: Time, beer: [Celsius]) {
+// Returns what the survivor steered to as the last beat began.
+pub fn run_beats(
+  edit cluster: Cluster,
+  survivor: ControllerId,
+  start: Time,
+  beer: [Celsius],
+) -> Target? {
   proved require is_sole_survivor(cluster, survivor), cluster.network.is_quiet()
   proved require cluster.waits_end_by(start + 5s)
 
   // On the ninth beat, and on every one after it, both valves do as the survivor says.
-  claim if beer.size >= 9 { is_obeyed(cluster, survivor, beer[beer.size - 1]) }
+  claim if beer.size >= 9 { is_obeyed(cluster, survivor, beer[beer.size - 1], result) }
 
-  var now = start
+  var now = start, steered: Target? = none
   for beat, temperature in beer {
     invariant is_sole_survivor(cluster, survivor) and cluster.network.is_quiet()
     invariant now >= start + 1s * min(beat, 6) and (beat > 0 or now == start)
     invariant has_the_say(cluster, survivor) or is_on_course(cluster, survivor, start, beat)
-    invariant if beat >= 9 { is_obeyed(cluster, survivor, beer[beat - 1]) }
+    invariant if beat >= 9 { is_obeyed(cluster, survivor, beer[beat - 1], steered) }
 
+    steered = cluster.controller(survivor).steered_target()
     run_beat(edit cluster, survivor, temperature, now)
     now += beat_interval
   }
+
+  steered
 }
 
 // Its partner is down, and it can reach the witness and both valves.
@@ -42,11 +53,18 @@ spec fn are_in_touch(cluster: Cluster, a: Node, b: Node) -> Bool {
   cluster.can_pass(a, b) and cluster.can_pass(b, a)
 }
 
-// Both valves have obeyed its latest beat. They're open if the beer is warm, and shut if it's cold.
-pub spec fn is_obeyed(cluster: Cluster, id: ControllerId, temperature: Celsius) -> Bool {
+// Both valves have obeyed its latest beat. They're open if the beer is too warm for the target that
+// it steered to, and shut if it's too cold.
+pub spec fn is_obeyed(
+  cluster: Cluster,
+  id: ControllerId,
+  temperature: Celsius,
+  steered: Target?,
+) -> Bool {
+  target = steered else return false
   every to: ValveId {
     cluster.controller(id).latest_stamp() == cluster.valve(to).newest
-      and thermostat.suits(cluster.valve(to).position, temperature)
+      and thermostat.suits(cluster.valve(to).position, temperature, target.setpoint)
   }
 }
 
@@ -79,7 +97,8 @@ fn run_beat(edit cluster: Cluster, id: ControllerId, temperature: Celsius, now: 
 
   // One that has the say keeps it.
   claim if has_the_say(old cluster, id) {
-    has_the_say(cluster, id) and is_obeyed(cluster, id, temperature)
+    has_the_say(cluster, id)
+      and is_obeyed(cluster, id, temperature, (old cluster).controller(id).steered_target())
   }
 
   // A replaced commander steps down.

@@ -28,7 +28,7 @@ fn slowest_start() -> Cluster {
 test "the slowest takeover needs all nine beats" {
   beats = each(8, 9)
   var cluster = slowest_start()
-  run_beats(edit cluster, :primary, 21s, List.filled(beats, warm))
+  _ = run_beats(edit cluster, :primary, 21s, List.filled(beats, warm))
   expect cluster.controller(:primary).epoch == 4
   expect cluster.valves.count(valve => valve.position == :open) == if beats == 9 { 2 } else { 0 }
 }

@@ -1,11 +1,13 @@
 // The witness decides which controller is in command, by granting epochs.
-import ./protocol { ControllerId, Epoch, Stamp, Time, silence_limit }
+import ./protocol { ControllerId, Epoch, Stamp, Target, Time, silence_limit, starting_target }
 
-// The newest epoch and the controller that it went to. This is all that the witness keeps on disk.
+// The newest epoch and the controller that it went to.
 pub data Term { epoch: Epoch = 0, holder: ControllerId? = none }
 
 pub type Witness {
+  // The term and the record are all that it keeps on disk.
   pub readonly term: Term = Term {},
+  pub readonly record: Target = starting_target,  // the newest target that a commander has told it
   // The term's holder can't be replaced before this time.
   pub readonly protected_until: Time = 0s,
   pub readonly last_renewal: Stamp = Stamp {},
@@ -15,11 +17,12 @@ pub type Witness {
 
 pub fn Witness.new() -> Witness { Witness {} }
 
-// Forgets all but the term. Its holder may be alive, and gets a full period in which to say so.
+// Forgets all but its disk. The term's holder may be alive, and gets a full period in which to say
+// so.
 pub fn Witness.restart(edit self, now: Time) {
-  claim @term == old @term and @protected_until == now + silence_limit
+  claim @term == old @term and @record == old @record and @protected_until == now + silence_limit
 
-  self = Witness { term: @term, protected_until: now + silence_limit }
+  self = Witness { term: @term, record: @record, protected_until: now + silence_limit }
 }
 
 // Grants the epoch if it's new and the last one's holder has gone silent. Returns whether the

@@ -10,7 +10,7 @@ spec fn is_under_way(
   now: Time,
 ) -> Bool {
   if has_the_say(before, id) {
-    is_being_obeyed(cluster, id, temperature)
+    is_being_obeyed(cluster, before, id, temperature)
   } else if before.controller(id).is_in_command() {
     is_being_refused(cluster, before, id, now)
   } else {
@@ -84,7 +84,7 @@ proof fn beat_goes_on(
   claim is_under_way(cluster, before, id, temperature, now)
 
   if has_the_say(before, id) {
-    prove is_being_obeyed(cluster, id, temperature)
+    prove is_being_obeyed(cluster, before, id, temperature)
   } else if before.controller(id).is_in_command() {
     prove is_being_refused(cluster, before, id, now)
   } else {
@@ -93,15 +93,21 @@ proof fn beat_goes_on(
 }
 
 // Each valve has obeyed this beat's order or is about to, and nothing in flight can spoil that.
-spec fn is_being_obeyed(cluster: Cluster, id: ControllerId, temperature: Celsius) -> Bool {
+spec fn is_being_obeyed(
+  cluster: Cluster,
+  before: Cluster,
+  id: ControllerId,
+  temperature: Celsius,
+) -> Bool {
+  target = before.controller(id).steered_target() else return false
   :commanding(command) = cluster.controller(id).role else return false
   stamp = Stamp { epoch: cluster.controller(id).epoch, beat: command.beat }
   position = command.position
-  thermostat.suits(position, temperature)
+  thermostat.suits(position, temperature, target.setpoint)
     and (every to: ValveId {
       valve = cluster.valve(to)
       if stamp.is_after(valve.newest) {
-        cluster.network.is_in_flight(:order(Order { from: id, to, stamp, position }))
+        cluster.network.is_in_flight(:order(Order { from: id, to, stamp, position, target }))
       } else {
         valve.newest == stamp and valve.position == position
       }
@@ -109,7 +115,7 @@ spec fn is_being_obeyed(cluster: Cluster, id: ControllerId, temperature: Celsius
     and every message: Message {
       if cluster.network.is_in_flight(message) {
         match message {
-          :order(order) => order == Order { from: id, to: order.to, stamp, position }
+          :order(order) => order == Order { from: id, to: order.to, stamp, position, target }
           :receipt(_, _, newest) => newest == stamp
           :heartbeat(from, _) | :renewal(from, _) => from == id
           else => false
@@ -142,7 +148,7 @@ spec fn is_being_refused(cluster: Cluster, before: Cluster, id: ControllerId, no
 spec fn will_refuse(cluster: Cluster, id: ControllerId, to: ValveId) -> Bool {
   :commanding(command) = cluster.controller(id).role else return false
   stamp = Stamp { epoch: cluster.controller(id).epoch, beat: command.beat }
-  order = Order { from: id, to, stamp, position: command.position }
+  order = Order { from: id, to, stamp, position: command.position, target: command.target }
   newest = cluster.valve(to).newest
   newest.epoch > stamp.epoch
     and (cluster.network.is_in_flight(:order(order))
@@ -156,7 +162,7 @@ spec fn is_being_answered(cluster: Cluster, before: Cluster, id: ControllerId, n
   is_holder = cluster.witness.term.holder == id
   is_answer_coming = cluster.controller(id).epoch < newest
     and cluster.network.is_in_flight(
-      if is_holder { :vote(id, newest) } else { :denial(id, newest) }
+      if is_holder { :vote(id, newest, cluster.witness.record) } else { :denial(id, newest) }
     )
   is_asking = known < Int.max_value() and cluster.network.is_in_flight(:request(id, known + 1))
   has_caught_up = known < newest and is_up_to_date(cluster, id)
@@ -174,7 +180,7 @@ spec fn is_being_answered(cluster: Cluster, before: Cluster, id: ControllerId, n
       if cluster.network.is_in_flight(message) {
         match message {
           :request(from, wanted) => from == id and wanted == known + 1
-          :vote(to, epoch) => to == id and (epoch <= known or (epoch == newest and is_holder))
+          :vote(to, epoch, _) => to == id and (epoch <= known or (epoch == newest and is_holder))
           :denial(to, epoch) => to == id and (epoch <= known or (epoch == newest and not is_holder))
           else => false
         }
