@@ -7,7 +7,8 @@ import random
 import ./controller { Controller, Watch }
 import ./network { Conditions, Network }
 import ./protocol {
-  ControllerId, Epoch, Message, Node, Order, Stamp, Target, Time, ValveId, silence_limit,
+  ControllerId, Epoch, Message, Node, Order, Setpoint, Stamp, Target, Time, ValveId, silence_limit,
+  starting_target,
 }
 import ./thermostat { Celsius }
 import ./valve { Valve, Verdict }
@@ -18,6 +19,8 @@ pub type Cluster {
   pub readonly witness: Witness,
   pub readonly valves: [Valve; 2],
   pub readonly network: Network,
+  // What the brewer has asked for, by serial number. The first is the starting target's.
+  pub readonly setpoints: List<Setpoint> = [starting_target.setpoint],
   down: Set<Node> = Set(),
 }
   claim @controllers[0].id == :primary and @controllers[1].id == :standby
@@ -136,8 +139,8 @@ spec fn is_double_vote(a: Message, b: Message) -> Bool {
 spec fn epoch_told(message: Message) -> Int {
   match message {
     :request(_, _) => 0
-    :vote(_, epoch, _) | :denial(_, epoch) => epoch
-    :heartbeat(_, stamp) | :renewal(_, stamp) | :receipt(_, _, stamp) => stamp.epoch
+    :vote(_, epoch, _) | :denial(_, epoch) | :confirmation(_, epoch, _) => epoch
+    :heartbeat(_, stamp) | :renewal(_, stamp, _) | :receipt(_, _, stamp) => stamp.epoch
     :order(order) => order.stamp.epoch
   }
 }
@@ -147,6 +150,8 @@ pub type Effect =
   | granted(to: ControllerId, epoch: Epoch)
   | took_command(ControllerId, epoch: Epoch, Target)
   | stepped_down(ControllerId, newer: Epoch)
+  | recorded(Target)
+  | steered(ControllerId, Target)  // by a confirmation
   | judged(Order, Verdict)
 
 pub data Delivery { message: Message, effect: Effect? }
@@ -252,10 +257,11 @@ pub fn Cluster.deliver(edit self, now: Time) -> Delivery? {
   }
 
   // So does a new renewal for the witness's wait, which otherwise only begins with a new epoch.
-  claim if result?.message is some(:renewal(_, stamp)) and (old @witness).is_sign_of_life(stamp) {
+  claim if result?.message is some(:renewal(_, stamp, _))
+      and (old @witness).is_sign_of_life(stamp) {
     @witness.last_renewal == stamp and @witness.protected_until == now + silence_limit
   } else {
-    @witness == old @witness or @witness.term.epoch > old @witness.term.epoch
+    @witness.has_changed_only_record(old @witness) or @witness.term.epoch > old @witness.term.epoch
   }
 
   // A commander that steps down waits for the usual time, and no longer.
@@ -288,13 +294,18 @@ pub spec fn Cluster.has_acted_on(self, before: Cluster, message: Message, now: T
       is_due = wanted > before.witness.term.epoch and now >= before.witness.protected_until
       if is_due {
         @witness.term == Term { epoch: wanted, holder: from }
+          and @witness.record == before.witness.record
           and @witness.protected_until == now + silence_limit
       } else {
         @witness == before.witness
       }
     }
-    :renewal(_, stamp) => @witness.term == before.witness.term
-      and (before.witness.is_sign_of_life(stamp) or @witness == before.witness)
+    :renewal(_, stamp, proposed) => @witness.term == before.witness.term
+      and @witness.record == before.witness.record_after(stamp.epoch, proposed)
+      and (before.witness.is_sign_of_life(stamp)
+        or @witness.has_changed_only_record(before.witness))
+    :confirmation(to, _, record) =>
+      @controller(to).has_noted_confirmation(before.controller(to), record)
     :vote(to, epoch, record) => if epoch > before.controller(to).epoch {
       @controller(to).latest_stamp() == Stamp { epoch, beat: 0 }
         and @controller(to).steered_target() == record
@@ -322,6 +333,9 @@ pub spec fn Cluster.reply_to(self, message: Message) -> [Message] {
     } else {
       [:denial(from, epoch)]
     }
+    :renewal(from, stamp, some(_)) if stamp.epoch == epoch => [
+      :confirmation(from, epoch, @witness.record),
+    ]
     :order(order) => [:receipt(order.to, order.from, @valve(order.to).newest)]
     else => []
   }
@@ -334,7 +348,8 @@ fn Cluster.handle(edit self, message: Message, now: Time) -> Effect? {
   match message {
     :request(from, wanted) => return @handle_request(from, wanted, now)
     :order(order) => return @handle_order(order, now)
-    :renewal(_, stamp) => @witness.renew(stamp, now)
+    :renewal(from, stamp, proposed) => return @handle_renewal(from, stamp, proposed, now)
+    :confirmation(to, _, record) => @controllers[Int(to)].receive_confirmation(record)
     :vote(to, epoch, record) => @controllers[Int(to)].receive_vote(epoch, record)
     :denial(to, newest) => @controllers[Int(to)].learn_epoch(newest, now)
     :heartbeat(from, stamp) => @controllers[Int(from.partner())].receive_heartbeat(stamp, now)
@@ -355,6 +370,20 @@ fn Cluster.handle_request(edit self, from: ControllerId, wanted: Epoch, now: Tim
   if epoch > before { :granted(from, epoch) } else { none }
 }
 
+fn Cluster.handle_renewal(
+  edit self,
+  from: ControllerId,
+  stamp: Stamp,
+  proposed: Target?,
+  now: Time,
+) -> Effect? {
+  @witness.renew(stamp, now)
+  before = @witness.record
+  if not @witness.heed(stamp.epoch, try proposed) { return none }
+  @network.send(:confirmation(from, stamp.epoch, @witness.record), now)
+  if @witness.record != before { :recorded(@witness.record) } else { none }
+}
+
 fn Cluster.handle_order(edit self, order: Order, now: Time) -> Effect {
   proved require @network.history.has(:order(order)), @is_running(:valve(order.to))
 
@@ -364,9 +393,22 @@ fn Cluster.handle_order(edit self, order: Order, now: Time) -> Effect {
 }
 
 fn change_of_command(before: Controller, after: Controller) -> Effect? {
-  if after.epoch == before.epoch { return none }
-  if after.steered_target() is some(target) { return :took_command(after.id, after.epoch, target) }
+  if after.steered_target() is some(target) {
+    if after.epoch != before.epoch { return :took_command(after.id, after.epoch, target) }
+    return if before.steered_target() != target { :steered(after.id, target) } else { none }
+  }
+
   if before.is_in_command() { :stepped_down(after.id, after.epoch) } else { none }
+}
+
+// The brewer's panel is wired to both controllers, apart from the network. Returns whether either
+// was running to save the target.
+pub fn Cluster.give_target(edit self, setpoint: Setpoint) -> Bool {
+  target = Target { serial: @setpoints.size, setpoint }
+  @setpoints.push(setpoint)
+  if @is_running(:controller(:primary)) { @controllers[0].save_target(target) }
+  if @is_running(:controller(:standby)) { @controllers[1].save_target(target) }
+  @is_running(:controller(:primary)) or @is_running(:controller(:standby))
 }
 
 // The node loses its memory, and hears nothing until it restarts.
@@ -396,6 +438,7 @@ pub fn Cluster.restart(edit self, node: Node, now: Time) {
 pub spec fn Cluster.has_only_its_disk(self, before: Cluster, node: Node, now: Time) -> Bool {
   match node {
     :controller(id) => @controller(id).epoch == before.controller(id).epoch
+      and @controller(id).saved_target == before.controller(id).saved_target
       and @controller(id).role == :watching(Watch { asks_from: now + silence_limit })
     :witness => @witness.term == before.witness.term
       and @witness.record == before.witness.record

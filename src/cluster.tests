@@ -1,5 +1,3 @@
-import ./protocol { Stamp, starting_target }
-
 const warm = 19.0
 const cold = 17.0
 
@@ -78,6 +76,55 @@ test "a replaced primary is refused and steps down, even if all the others resta
   }
 
   expect effects.has(:stepped_down(:primary, 2))
+}
+
+const cold_spell = Target { serial: 1, setpoint: 12.5 }
+
+test "a confirmed target outlives its commander, though the standby missed it" {
+  var cluster = cooling_cluster()
+  cluster.crash(:controller(:standby), 2s)
+  expect cluster.give_target(12.5)
+  effects = cluster.beat(:primary, cold, 2s).filter(effect => effect is not :judged(_, _))
+  expect effects == [:recorded(cold_spell), :steered(:primary, cold_spell)]
+
+  cluster.crash(:controller(:primary), 3s)
+  cluster.restart(:controller(:standby), 3s)
+  cluster.restart(:witness, 3s)
+  expect cluster.controller(:standby).saved_target == starting_target
+  expect cluster.beat(:standby, cold, 1m)
+    == [:granted(:standby, 2), :took_command(:standby, 2, cold_spell)]
+}
+
+test "a renewal that's late still has its target recorded, but is no sign of life" {
+  var cluster = cooling_cluster()
+  expect cluster.give_target(12.5)
+  late: Message = :renewal(:primary, Stamp { epoch: 1, beat: 1 }, cold_spell)
+  cluster.network.send(late, 3s)
+  expect cluster.settle(3s) == [:recorded(cold_spell), :steered(:primary, cold_spell)]
+  expect cluster.witness.protected_until == 6s
+}
+
+test "a replaced commander isn't told of its successor's target" {
+  var cluster = cooling_cluster()
+  for other in [Node.controller(:standby), :valve(:upper), :valve(:lower)] {
+    cluster.cut(:controller(:primary), other)
+  }
+
+  _ = cluster.beat(:standby, cold, 1m)
+  expect cluster.give_target(12.5)
+  expect cluster.beat(:primary, cold, 61s) == []
+  expect cluster.beat(:standby, cold, 61s).has(:steered(:standby, cold_spell))
+  expect cluster.beat(:primary, cold, 62s) == []
+  expect cluster.controller(:primary).steered_target() == starting_target
+}
+
+test "a target is missed just when both controllers are down" {
+  var cluster = cooling_cluster()
+  cluster.crash(:controller(each(ControllerId.all)), 2s)
+  expect cluster.give_target(12.5)
+  for id in ControllerId.all { cluster.crash(:controller(id), 3s) }
+  expect not cluster.give_target(20.0)
+  expect cluster.controllers.map(controller => controller.saved_target.serial).sorted() == [0, 1]
 }
 
 pub fn calm_network(edit cluster: Cluster) -> Time? { network.calm(edit cluster.network) }

@@ -2,7 +2,7 @@
 // primary asks for the very first epoch without waiting.
 import ./protocol {
   ControllerId, Epoch, Message, Order, Position, Stamp, Target, Time, ValveId, beat_interval,
-  silence_limit,
+  silence_limit, starting_target,
 }
 import ./thermostat { Celsius }
 
@@ -25,19 +25,27 @@ pub type Role = watching(Watch) | commanding(Command)
 
 pub type Controller {
   pub readonly id: ControllerId,
-  // The newest epoch that it knows of, which is its own while it's in command. This is all that a
-  // controller keeps on disk.
+  // A controller keeps just two things on disk: the newest epoch that it knows of, which is its own
+  // while it's in command, and the newest target that it has had from the brewer's panel.
   pub readonly epoch: Epoch,
+  pub readonly saved_target: Target = starting_target,
   pub readonly role: Role,
 }
   claim if @role is :watching(watch) { watch.last_heartbeat.epoch <= @epoch }
   claim every method { @id == old @id and @epoch >= old @epoch }
+  claim every method except [save_target] { @saved_target == old @saved_target }
+
+  // While it keeps an epoch, only a confirmation changes what it steers to.
+  claim every method except [receive_vote, receive_confirmation] {
+    not @is_in_command() or @steered_target() == (old self).steered_target()
+  }
 
   // Only a restart or a heartbeat puts off its wait. A denial doesn't, and nor does asking.
   claim every method except [restart, receive_heartbeat] { @keeps_wait(old self) }
 
 pub fn Controller.new(id: ControllerId) -> Controller {
   claim result.id == id and result.epoch == 0 and not result.is_in_command()
+  claim result.saved_target == starting_target
 
   asks_from = if id == :primary { 0s } else { silence_limit }
   Controller { id, epoch: 0, role: :watching(Watch { asks_from }) }
@@ -96,7 +104,7 @@ pub fn Controller.tick(edit self, temperature: Celsius, now: Time) -> List<Messa
       command.beat += 1
       command.position =
         thermostat.next_position(command.position, temperature, command.target.setpoint)
-      command.messages(@id, @epoch)
+      command.messages(@id, @epoch, @saved_target)
     }
   }
 }
@@ -123,7 +131,7 @@ pub spec fn Controller.owes(self, message: Message, now: Time) -> Bool {
       and wanted == @epoch + 1
     :commanding(command) => @may_send(message) and match message {
       :order(order) => order.position == command.position and order.target == command.target
-      :heartbeat(_, _) | :renewal(_, _) =>
+      :heartbeat(_, _) | :renewal(_, _, _) =>
         command.beat - command.answered_beat <= max_unanswered_beats
       else => false
     }
@@ -134,10 +142,18 @@ pub spec fn Controller.owes(self, message: Message, now: Time) -> Bool {
 pub spec fn Controller.may_send(self, message: Message) -> Bool {
   match message {
     :request(from, _) => from == @id
-    :order(Order { from, stamp, .. }) | :heartbeat(from, stamp) | :renewal(from, stamp) =>
+    :order(Order { from, stamp, .. }) | :heartbeat(from, stamp) =>
       from == @id and @latest_stamp() == stamp
-    :vote(_, _, _) | :denial(_, _) | :receipt(_, _, _) => false
+    :renewal(from, stamp, proposed) =>
+      from == @id and @latest_stamp() == stamp and proposed == @unconfirmed_target()
+    :vote(_, _, _) | :denial(_, _) | :confirmation(_, _, _) | :receipt(_, _, _) => false
   }
+}
+
+// Its saved target, while that's newer than the one that it steers to.
+pub spec fn Controller.unconfirmed_target(self) -> Target? {
+  steered = try @steered_target()
+  if @saved_target.serial > steered.serial { @saved_target } else { none }
 }
 
 pub spec fn Controller.latest_stamp(self) -> Stamp? {
@@ -151,7 +167,7 @@ pub spec fn Controller.has_reached(self, stamp: Stamp) -> Bool {
 
 // Orders go out on every beat, so none has to be retried. A controller that no valve answers keeps
 // trying them, but falls silent toward the others, so that its partner can have a turn.
-fn Command.messages(self, from: ControllerId, epoch: Epoch) -> List<Message> {
+fn Command.messages(self, from: ControllerId, epoch: Epoch, saved: Target) -> List<Message> {
   stamp = Stamp { epoch, beat: @beat }
   var messages: List<Message> = [
     :order(Order { from, to: :upper, stamp, position: @position, target: @target }),
@@ -160,7 +176,7 @@ fn Command.messages(self, from: ControllerId, epoch: Epoch) -> List<Message> {
 
   if @beat - @answered_beat <= max_unanswered_beats {
     messages.push(:heartbeat(from, stamp))
-    messages.push(:renewal(from, stamp))
+    messages.push(:renewal(from, stamp, if saved.is_newer_than(@target) { saved } else { none }))
   }
 
   messages
@@ -178,6 +194,28 @@ pub fn Controller.receive_vote(edit self, epoch: Epoch, record: Target) {
     @epoch = epoch
     @role = :commanding(Command { target: record })
   }
+}
+
+// It doesn't steer to the target yet, or a failover could undo what the witness hadn't recorded.
+pub fn Controller.save_target(edit self, target: Target) {
+  claim @saved_target == target and @epoch == old @epoch and @role == old @role
+
+  @saved_target = target
+}
+
+// One from an earlier epoch does no harm, since the vote for this epoch carried as new a record.
+pub fn Controller.receive_confirmation(edit self, record: Target) {
+  claim @has_noted_confirmation(old self, record)
+
+  if edit @role is :commanding(command) and record.is_newer_than(command.target) {
+    command.target = record
+  }
+}
+
+pub spec fn Controller.has_noted_confirmation(self, before: Controller, record: Target) -> Bool {
+  :commanding(command) = before.role else return self == before
+  if record.serial <= command.target.serial { return self == before }
+  @epoch == before.epoch and @role == :commanding(Command { ..command, target: record })
 }
 
 // Learns of an epoch, from a denial or any other message. A newer one ends its command.

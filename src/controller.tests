@@ -1,5 +1,3 @@
-import ./protocol { starting_target }
-
 const warm = 19.0
 const cold = 17.0
 const cold_spell = Target { serial: 2, setpoint: 12.5 }
@@ -20,7 +18,7 @@ fn orders(beat: Size, position: Position, target: Target = starting_target) -> L
 
 fn full_beat(beat: Size, position: Position, target: Target = starting_target) -> List<Message> {
   stamp = Stamp { epoch: 1, beat }
-  signs_of_life: List<Message> = [:heartbeat(:primary, stamp), :renewal(:primary, stamp)]
+  signs_of_life: List<Message> = [:heartbeat(:primary, stamp), :renewal(:primary, stamp, none)]
   orders(beat, position, target) + signs_of_life
 }
 
@@ -130,4 +128,33 @@ test "it steers to the target in the vote that gave it command, and not a repeat
   expect primary.tick(cold, 1s) == full_beat(1, :open, cold_spell)
   primary.receive_vote(1, each(starting_target, Target { serial: 3, setpoint: 20.0 }))
   expect primary.tick(12.1, 2s) == full_beat(2, :shut, cold_spell)
+}
+
+test "its renewals carry a saved target, which it only steers to once that's confirmed" {
+  var primary = primary_in_epoch_1()
+  primary.save_target(cold_spell)
+  for beat in 1..=2 {
+    stamp = Stamp { epoch: 1, beat }
+    signs_of_life: List<Message> = [
+      :heartbeat(:primary, stamp),
+      :renewal(:primary, stamp, cold_spell),
+    ]
+    expect primary.tick(cold, 1s * beat) == orders(beat, :shut) + signs_of_life
+  }
+
+  primary.receive_confirmation(cold_spell)
+  expect primary.tick(cold, 3s) == full_beat(3, :open, cold_spell)
+}
+
+test "a late confirmation doesn't undo a newer target" {
+  var primary = primary_in_epoch_1()
+  primary.receive_confirmation(cold_spell)
+  primary.receive_confirmation(Target { serial: 1, setpoint: 20.0 })
+  expect primary.steered_target() == cold_spell
+}
+
+test "one that isn't in command ignores a confirmation" {
+  var standby = Controller.new(:standby)
+  standby.receive_confirmation(cold_spell)
+  expect standby == Controller.new(:standby)
 }

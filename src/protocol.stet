@@ -54,7 +54,9 @@ pub type Message =
   | denial(to: ControllerId, newest: Epoch)
   // The controller in command tells its partner, and the witness, that it's still at work.
   | heartbeat(from: ControllerId, stamp: Stamp)
-  | renewal(from: ControllerId, stamp: Stamp)
+  | renewal(from: ControllerId, stamp: Stamp, proposed: Target?)
+  // The witness answers a renewal that carries a target, if that's from its newest epoch.
+  | confirmation(to: ControllerId, epoch: Epoch, record: Target)
   // A valve answers every order with the stamp of the last one that it obeyed.
   | order(Order)
   | receipt(from: ValveId, to: ControllerId, newest: Stamp)
@@ -84,8 +86,8 @@ pub fn ControllerId.partner(self) -> ControllerId {
 // Returns the sender and the recipient.
 pub fn Message.route(self) -> (Node, Node) {
   match self {
-    :request(from, _) | :renewal(from, _) => (:controller(from), :witness)
-    :vote(to, _, _) | :denial(to, _) => (:witness, :controller(to))
+    :request(from, _) | :renewal(from, _, _) => (:controller(from), :witness)
+    :vote(to, _, _) | :denial(to, _) | :confirmation(to, _, _) => (:witness, :controller(to))
     :heartbeat(from, _) => (:controller(from), :controller(from.partner()))
     :order(order) => (:controller(order.from), :valve(order.to))
     :receipt(from, to, _) => (:valve(from), :controller(to))

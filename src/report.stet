@@ -1,7 +1,7 @@
 // Words a run for the person who is watching it.
 import ./cluster { Effect }
 import ./network { Traffic }
-import ./protocol { Message, Node, Stamp, Time }
+import ./protocol { Message, Node, Stamp, Target, Time }
 import ./simulation { Event, Reading }
 import ./summary { Summary }
 import ./tank
@@ -41,6 +41,8 @@ fn effect_text(effect: Effect) -> Text? {
     :granted(to, epoch) => "witness grants epoch {epoch} to {to.name}"
     :took_command(id, epoch, _) => "{id.name} takes command in epoch {epoch}"
     :stepped_down(id, newer) => "{id.name} hears of epoch {newer} and steps down"
+    :recorded(target) => "witness records {target_text(target)}"
+    :steered(id, target) => "{id.name} steers to {target.setpoint} °C"
     :judged(order, :refused) => "{Node.valve(order.to).label()} refuses {order.from.name}'s order from epoch {order.stamp.epoch}"
     :judged(_, :obeyed | :ignored) => none
   }
@@ -53,7 +55,8 @@ fn message_text(message: Message) -> Text {
     :vote(_, epoch, _) => "vote for epoch {epoch}"
     :denial(_, newest) => "denial, the newest epoch is {newest}"
     :heartbeat(_, stamp) => "heartbeat, {stamp_text(stamp)}"
-    :renewal(_, stamp) => "renewal, {stamp_text(stamp)}"
+    :renewal(_, stamp, _) => "renewal, {stamp_text(stamp)}"
+    :confirmation(_, _, record) => "confirmation of {target_text(record)}"
     :order(order) => "order to {order.position.name}, {stamp_text(order.stamp)}"
     :receipt(_, _, newest) => "receipt, last obeyed {stamp_text(newest)}"
   }
@@ -61,6 +64,7 @@ fn message_text(message: Message) -> Text {
   "{from.label()} > {to.label()}: {contents}"
 }
 
+fn target_text(target: Target) -> Text { "target {target.setpoint} °C" }
 fn stamp_text(stamp: Stamp) -> Text { "epoch {stamp.epoch} beat {stamp.beat}" }
 
 fn reading_text(reading: Reading) -> Text {

@@ -39,7 +39,7 @@ fn Summary.add_effect(edit self, now: Time, effect: Effect) {
     }
     :judged(_, :ignored) => @ignored += 1
     :judged(_, :refused) => @refused += 1
-    :took_command(_, _, _) | :stepped_down(_, _) => {}
+    :took_command(_, _, _) | :stepped_down(_, _) | :recorded(_) | :steered(_, _) => {}
   }
 }
 

@@ -1,4 +1,5 @@
-// The witness decides which controller is in command, by granting epochs.
+// The witness decides which controller is in command, by granting epochs. It also records the
+// target, so that each new commander carries on with it.
 import ./protocol { ControllerId, Epoch, Stamp, Target, Time, silence_limit, starting_target }
 
 // The newest epoch and the controller that it went to.
@@ -14,13 +15,14 @@ pub type Witness {
 }
   // Epochs only go up, and an epoch never changes hands.
   claim every method { @term == old @term or @term.epoch > old @term.epoch }
+  claim every method except [heed] { @record == old @record }
 
 pub fn Witness.new() -> Witness { Witness {} }
 
 // Forgets all but its disk. The term's holder may be alive, and gets a full period in which to say
 // so.
 pub fn Witness.restart(edit self, now: Time) {
-  claim @term == old @term and @record == old @record and @protected_until == now + silence_limit
+  claim @term == old @term and @protected_until == now + silence_limit
 
   self = Witness { term: @term, record: @record, protected_until: now + silence_limit }
 }
@@ -63,4 +65,25 @@ pub fn Witness.renew(edit self, stamp: Stamp, now: Time) {
 // A renewal is news if it's from the newest epoch, and later than the last one heard.
 pub spec fn Witness.is_sign_of_life(self, stamp: Stamp) -> Bool {
   stamp.epoch == @term.epoch and stamp.is_after(@last_renewal)
+}
+
+// Takes in the target that a renewal carries, however late, and returns whether to confirm the
+// record. A replaced commander mustn't hear of it, or it could get ahead of its successor's target.
+pub fn Witness.heed(edit self, epoch: Epoch, target: Target) -> Bool {
+  claim result == (epoch == @term.epoch)
+  claim @record == (old self).record_after(epoch, target) and @has_changed_only_record(old self)
+
+  if epoch != @term.epoch { return false }
+  if target.is_newer_than(@record) { @record = target }
+  true
+}
+
+// Only a newer target from the newest epoch replaces the record.
+pub spec fn Witness.record_after(self, epoch: Epoch, proposed: Target?) -> Target {
+  target = proposed else return @record
+  if epoch == @term.epoch and target.serial > @record.serial { target } else { @record }
+}
+
+pub spec fn Witness.has_changed_only_record(self, before: Witness) -> Bool {
+  self == Witness { ..before, record: @record }
 }

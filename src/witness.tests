@@ -46,3 +46,19 @@ test "after a restart, it waits for the holder, and never gives its epoch away" 
   expect not witness.consider(:standby, 1, 1h)
   expect witness.consider(:standby, 2, 1h)
 }
+
+const warm_rest = Target { serial: 1, setpoint: 20.0 }
+const cold_spell = Target { serial: 2, setpoint: 12.5 }
+
+test "it records only a newer target, confirms either way, and keeps the record on disk" {
+  var witness = with_primary_elected()
+  expect witness.heed(1, cold_spell) and witness.record == cold_spell
+  witness.restart(1m)
+  expect witness.heed(1, each(warm_rest, cold_spell)) and witness.record == cold_spell
+}
+
+test "a replaced commander's target is neither recorded nor confirmed" {
+  var witness = with_primary_elected()
+  expect witness.consider(:standby, 2, 5s)
+  expect not witness.heed(1, cold_spell) and witness.record == starting_target
+}

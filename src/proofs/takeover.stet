@@ -117,7 +117,8 @@ spec fn is_being_obeyed(
         match message {
           :order(order) => order == Order { from: id, to: order.to, stamp, position, target }
           :receipt(_, _, newest) => newest == stamp
-          :heartbeat(from, _) | :renewal(from, _) => from == id
+          :heartbeat(from, _) | :renewal(from, _, _) => from == id
+          :confirmation(_, _, _) => true
           else => false
         }
       }
@@ -137,7 +138,7 @@ spec fn is_being_refused(cluster: Cluster, before: Cluster, id: ControllerId, no
       if cluster.network.is_in_flight(message) {
         match message {
           :order(order) => order.from == id and order.stamp.epoch == epoch
-          :heartbeat(from, stamp) | :renewal(from, stamp) => from == id and stamp.epoch == epoch
+          :heartbeat(from, stamp) | :renewal(from, stamp, _) => from == id and stamp.epoch == epoch
           :receipt(_, _, _) => true
           else => false
         }
