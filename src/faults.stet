@@ -1,7 +1,7 @@
-// What can be done to the nodes and their links during a run.
+// What can be done to the nodes and their links during a run, and the brewer's targets.
 import random
 import time
-import ./protocol { ControllerId, Node, Time }
+import ./protocol { ControllerId, Degrees, Node, Setpoint, Time }
 
 pub type Fault =
   | crash(Node)
@@ -11,7 +11,9 @@ pub type Fault =
   | isolate(Node)  // cuts all of its links
   | rejoin(Node)   // mends all of its links
 
-pub data Scheduled { at: Time, fault: Fault }
+pub type Action = fault(Fault) | target(Setpoint)
+
+pub data Scheduled { at: Time, action: Action }
 
 pub Fault is Shown {
   fn text(self) -> Text {
@@ -38,10 +40,10 @@ pub fn chaos(seed: Int, end: Time) -> List<Scheduled> {
     at += 1ms * rng.between(1, max_trouble_gap.ms())
     if at >= end { return schedule }
     (fault, repair) = random_trouble(edit rng)
-    schedule.push(Scheduled { at, fault })
+    schedule.push(Scheduled { at, action: :fault(fault) })
     schedule.push(Scheduled {
       at: at + 1ms * rng.between(1, max_trouble_length.ms()),
-      fault: repair,
+      action: :fault(repair),
     })
   }
 }
@@ -60,7 +62,7 @@ fn random_trouble(edit rng: random.Rng) -> (Fault, Fault) {
 
 fn pick<T: Copy>(edit rng: random.Rng, choices: [T]) -> T { choices[rng.below(choices.size)] }
 
-pub type Mistake = no_time | unknown_node(Text) | same_node | unknown_action
+pub type Mistake = no_time | unknown_node(Text) | same_node | unknown_action | bad_target
 
 pub Mistake is Shown {
   fn text(self) -> Text {
@@ -71,18 +73,37 @@ pub Mistake is Shown {
       :same_node => "a link needs two different nodes"
       :unknown_action =>
         "the time must be followed by crash, restart, isolate or rejoin and a node, "
-          + "or by cut or mend and two nodes"
+          + "or by cut or mend and two nodes, or by target and a temperature"
+      :bad_target => "a target must be a number from 10 to 21, in digits with at most one decimal"
     }
   }
 }
 
-// Reads a line such as "2m crash primary" or "90s cut standby witness".
+// Reads a line such as "2m crash primary", "90s cut standby witness" or "1m target 12.5".
 pub fn parse(line: Str) -> Scheduled {
   words = line.words().list()
   at = time.parse_duration(words.first() else fail Mistake.no_time) else fail Mistake.no_time
   if at < 0s { fail Mistake.no_time }
 
-  fault: Fault = match words[1..] {
+  action: Action = match words[1..] {
+    ["target", number] => :target(parse_setpoint(number) else fail Mistake.bad_target)
+    ["target", ..] => fail Mistake.bad_target
+    else => :fault(parse_fault(words[1..]))
+  }
+
+  Scheduled { at, action }
+}
+
+// Decimal's own reader would also take "+12", "12.", "12.50" and "1.2e1".
+fn parse_setpoint(number: Str) -> Setpoint? {
+  (whole, fraction) = number.cut('.')
+  tenths = fraction else "0"
+  if tenths.size != 1 or not concat([whole, tenths]).all(byte => byte.is_digit()) { return none }
+  Setpoint.of(try Degrees.read(number))
+}
+
+fn parse_fault(words: [Str]) -> Fault {
+  match words {
     ["crash", name] => :crash(parse_node(name))
     ["restart", name] => :restart(parse_node(name))
     ["isolate", name] => :isolate(parse_node(name))
@@ -92,8 +113,6 @@ pub fn parse(line: Str) -> Scheduled {
     ["mend", a, b] => :mend(parse_node(a), parse_node(b))
     else => fail Mistake.unknown_action
   }
-
-  Scheduled { at, fault }
 }
 
 fn parse_node(name: Str) -> Node {

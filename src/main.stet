@@ -18,6 +18,10 @@ type Interval = Duration
 // A FAULT is a time, an action and its nodes, as in '2m crash primary'. The actions are crash,
 // restart, isolate and rejoin for a node, and cut and mend for the link between two. The nodes are
 // primary, standby, witness, upper-valve and lower-valve.
+//
+// A target goes among the faults, as in '1m target 12.5'. It's the temperature to hold from then
+// on, from 10 to 21 °C with at most one decimal, and takes effect once the witness has recorded it.
+// Runs start at 18.0 °C.
 data Options {
   faults: List<Text>,
   chaos: Bool,            // also crash nodes and cut links at random

@@ -67,7 +67,9 @@ test "--chaos adds faults, which the seed repeats" with scenarios {
 
 test "each option reaches the run" with scenarios {
   options = "--seed 9 --duration 3m --loss 10 --repeat 20 --delay 30 --max-delay 4s --every 7s"
-  given = Scheduled { at: 3m, fault: :crash(:witness) }  // The last instant is part of the run.
+
+  // The last instant is part of the run.
+  given = Scheduled { at: 3m, action: :fault(:crash(:witness)) }
   plan = Plan {
     seed: 9,
     duration: 3m,
@@ -119,5 +121,57 @@ test "a wrong command line exits with 2, and says why" with scenarios {
     expect run_command("--loss 101") == usage_error("--loss: must be from 0 to 100 (see --help)")
     expect run_command(each("--every 0s", "--every 1.5s"))
       == usage_error("--every: must be 1s or more, in whole seconds (see --help)")
+  })
+}
+
+test "a wrong target is refused like a bad fault" with scenarios {
+  reason = "a target must be a number from 10 to 21, in digits with at most one decimal"
+  with_tool(() => {
+    for line in ["'1m target 21.1'", "'1m target 12.25'"] {
+      expect run_command(line) == usage_error("{line}: {reason}")
+    }
+
+    expect run_command("'11m target 12'")
+      == usage_error("'11m target 12': the run ends before then, so give a longer --duration")
+    expect run_command("--help").stdout.contains("'1m target 12.5'")
+  })
+}
+
+// The lines of a run that tell of targets, without their times.
+fn target_lines(arguments: Str) -> List<Text> {
+  output = run_command("--loss 0 --repeat 0 --delay 0 {arguments}").stdout
+  output.lines().filter_map(line => {
+    text = try line.cut_text("  ").1
+    if text.ends_with(" °C") and not text.contains("[") or text.ends_with("missed") {
+      Text(text)
+    } else {
+      none
+    }
+  })
+}
+
+test "a later target is newer, even with the same time or value, or the starting one's"
+    with scenarios {
+  with_tool(() => {
+    expect target_lines("'2m target 18' '1m target 12' '1m target 18' '3m crash primary'") == [
+      "!! target 12.0 °C",
+      "!! target 18.0 °C",
+      "-- witness records target 18.0 °C",
+      "-- primary steers to 18.0 °C",
+      "!! target 18.0 °C",
+      "-- witness records target 18.0 °C",
+      "-- primary steers to 18.0 °C",
+      "-- standby steers to 18.0 °C",
+    ]
+  })
+}
+
+test "a target is missed if both controllers are down as its turn comes" with scenarios {
+  crashes = "'1m crash primary' '1m crash standby'"
+  with_tool(() => {
+    expect target_lines("{crashes} '1m target 12' '1m restart standby'")
+      == ["!! target 12.0 °C", "-- target 12.0 °C is missed"]
+    expect target_lines("{crashes} '1m restart standby' '1m target 12'")
+      == ["!! target 12.0 °C", "-- witness records target 12.0 °C", "-- standby steers to 12.0 °C"]
   })
 }

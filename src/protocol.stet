@@ -30,8 +30,10 @@ pub const silence_limit = 5s
 // How often each controller acts.
 pub const beat_interval = 1s
 
+pub type Degrees = Decimal(1)
+
 // A temperature that the brewer may ask for, in °C.
-pub type Setpoint = Decimal(1) where 10 <= it <= 21
+pub type Setpoint = Degrees where 10 <= it <= 21
 
 // The brewer's panel numbers its targets from 1, so two with the same setpoint can be told apart.
 pub data Target { serial: Size, setpoint: Setpoint }

@@ -1,7 +1,7 @@
 // Words a run for the person who is watching it.
 import ./cluster { Effect }
 import ./network { Traffic }
-import ./protocol { Message, Node, Stamp, Target, Time }
+import ./protocol { ControllerId, Message, Node, Setpoint, Stamp, Target, Time, starting_target }
 import ./simulation { Event, Reading }
 import ./summary { Summary }
 import ./tank
@@ -14,10 +14,18 @@ pub fn timeline(now: Time, event: Event, detail: Detail) -> Text {
   var lines = List<Text>()
   match event {
     :fault(fault) => lines.push("!! {fault}")
+    :target(setpoint, is_missed) => {
+      lines.push("!! {target_text(setpoint)}")
+      if is_missed { lines.push("-- {target_text(setpoint)} is missed") }
+    }
     :delivery(delivery) => {
       if detail.shows_messages { lines.push("   {message_text(delivery.message)}") }
       if delivery.effect is some(effect) and effect_text(effect) is some(text) {
         lines.push("-- {text}")
+      }
+
+      if delivery.effect is some(:took_command(id, _, target)) and target != starting_target {
+        lines.push("-- {steering_text(id, target)}")
       }
     }
     :reading(reading) => if now.round_down(detail.reading_interval) == now {
@@ -41,11 +49,15 @@ fn effect_text(effect: Effect) -> Text? {
     :granted(to, epoch) => "witness grants epoch {epoch} to {to.name}"
     :took_command(id, epoch, _) => "{id.name} takes command in epoch {epoch}"
     :stepped_down(id, newer) => "{id.name} hears of epoch {newer} and steps down"
-    :recorded(target) => "witness records {target_text(target)}"
-    :steered(id, target) => "{id.name} steers to {target.setpoint} °C"
+    :recorded(target) => "witness records {target_text(target.setpoint)}"
+    :steered(id, target) => steering_text(id, target)
     :judged(order, :refused) => "{Node.valve(order.to).label()} refuses {order.from.name}'s order from epoch {order.stamp.epoch}"
     :judged(_, :obeyed | :ignored) => none
   }
+}
+
+fn steering_text(id: ControllerId, target: Target) -> Text {
+  "{id.name} steers to {target.setpoint} °C"
 }
 
 fn message_text(message: Message) -> Text {
@@ -56,7 +68,7 @@ fn message_text(message: Message) -> Text {
     :denial(_, newest) => "denial, the newest epoch is {newest}"
     :heartbeat(_, stamp) => "heartbeat, {stamp_text(stamp)}"
     :renewal(_, stamp, _) => "renewal, {stamp_text(stamp)}"
-    :confirmation(_, _, record) => "confirmation of {target_text(record)}"
+    :confirmation(_, _, record) => "confirmation of {target_text(record.setpoint)}"
     :order(order) => "order to {order.position.name}, {stamp_text(order.stamp)}"
     :receipt(_, _, newest) => "receipt, last obeyed {stamp_text(newest)}"
   }
@@ -64,7 +76,7 @@ fn message_text(message: Message) -> Text {
   "{from.label()} > {to.label()}: {contents}"
 }
 
-fn target_text(target: Target) -> Text { "target {target.setpoint} °C" }
+fn target_text(setpoint: Setpoint) -> Text { "target {setpoint} °C" }
 fn stamp_text(stamp: Stamp) -> Text { "epoch {stamp.epoch} beat {stamp.beat}" }
 
 fn reading_text(reading: Reading) -> Text {

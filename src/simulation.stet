@@ -1,9 +1,9 @@
 // Runs the cluster and the tank in simulated time. A run depends on nothing but its plan.
 import random
 import ./cluster { Cluster, Delivery }
-import ./faults { Fault, Scheduled }
+import ./faults { Action, Fault, Scheduled }
 import ./network { Conditions, Traffic }
-import ./protocol { ControllerId, Node, Time, beat_interval }
+import ./protocol { ControllerId, Node, Setpoint, Time, beat_interval }
 import ./tank
 import ./thermostat { Celsius }
 
@@ -11,13 +11,14 @@ pub data Plan {
   seed: Int = 1,
   duration: Duration,
   conditions: Conditions = Conditions {},
-  faults: List<Scheduled> = [],  // Those with the same time happen in the order given.
+  faults: List<Scheduled> = [],  // and targets. In a tie, they happen in the order given.
 }
 
 pub data Reading { temperature: Celsius, open_valves: Int, in_command: List<ControllerId> }
 
 pub type Event =
   | fault(Fault)
+  | target(Setpoint, is_missed: Bool)
   | delivery(Delivery)
   | reading(Reading)  // There's one on every beat.
   | end               // This comes last, at the plan's last instant.
@@ -39,10 +40,10 @@ type World {
   cluster: Cluster,
   temperature: Celsius = tank.starting_temperature,
   next_beat: Time = 0s,
-  pending: List<Scheduled>,  // The next fault is last.
+  pending: List<Scheduled>,  // The next one is last.
 }
 
-type Step = fault(Fault) | delivery | beat
+type Step = action(Action) | delivery | beat
 
 fn World.new(plan: Plan) -> World {
   World {
@@ -51,12 +52,12 @@ fn World.new(plan: Plan) -> World {
   }
 }
 
-// In a tie, faults go first, and then deliveries.
+// In a tie, faults and targets go first, and then deliveries.
 fn World.next_step(self) -> (Time, Step) {
   var next = (@next_beat, Step.beat)
   if @cluster.network.next_arrival() is some(at) and at <= next.0 { next = (at, :delivery) }
-  if @pending.last() is some(Scheduled { at, fault }) and at <= next.0 {
-    next = (at, :fault(fault))
+  if @pending.last() is some(Scheduled { at, action }) and at <= next.0 {
+    next = (at, :action(action))
   }
 
   next
@@ -64,13 +65,22 @@ fn World.next_step(self) -> (Time, Step) {
 
 fn World.take_step(edit self, step: Step, now: Time) -> Event? {
   match step {
-    :fault(fault) => {
+    :action(action) => {
       _ = @pending.pop()
-      apply(edit @cluster, fault, now)
-      :fault(fault)
+      @act(action, now)
     }
     :delivery => :delivery(try @cluster.deliver(now))
     :beat => :reading(@beat(now))
+  }
+}
+
+fn World.act(edit self, action: Action, now: Time) -> Event {
+  match action {
+    :fault(fault) => {
+      apply(edit @cluster, fault, now)
+      :fault(fault)
+    }
+    :target(setpoint) => :target(setpoint, not @cluster.give_target(setpoint))
   }
 }
 

@@ -16,7 +16,10 @@ fn trace_of(plan: Plan) -> Trace {
 }
 
 fn ten_minutes_with(faults: [(Time, Fault)]) -> Trace {
-  trace_of(Plan { duration: 10m, faults: faults.map(((at, fault)) => Scheduled { at, fault }) })
+  trace_of(Plan {
+    duration: 10m,
+    faults: faults.map(((at, fault)) => Scheduled { at, action: :fault(fault) }),
+  })
 }
 
 fn Trace.effects(self) -> List<(Time, Effect)> {
@@ -170,7 +173,7 @@ test "faults with the same time happen in the order given" {
 
 test "the totals count a message to a cut link as lost, but not one to a node that's down" {
   (fault, lost) = each((Fault.isolate(:witness), 10), (Fault.crash(:witness), 0))
-  plan = Plan { duration: 10500ms, faults: [Scheduled { at: 500ms, fault }] }
+  plan = Plan { duration: 10500ms, faults: [Scheduled { at: 500ms, action: :fault(fault) }] }
   expect run(plan, (_, _) => {}).lost == lost
 }
 
@@ -209,7 +212,7 @@ fn spaced(steps: [(u8, Fault)]) -> List<Scheduled> {
   var at = 0s, schedule = List<Scheduled>()
   for (tenths, fault) in steps {
     at += 100ms * Int(tenths)
-    schedule.push(Scheduled { at, fault })
+    schedule.push(Scheduled { at, action: :fault(fault) })
   }
 
   schedule
@@ -254,13 +257,15 @@ fn Trace.both_valves_obey(self, from: ControllerId, since: Time) -> Bool {
 fn killing(victim: ControllerId, at: Time, schedule: [Scheduled]) -> List<Scheduled> {
   var ending = List<Fault>()
   for node in protocol.nodes {
-    last = schedule.last_where(step => step.fault == :crash(node) or step.fault == :restart(node))
-    if last?.fault == :crash(node) { ending.push(:restart(node)) }
+    last = schedule.last_where(
+      step => step.action == :fault(:crash(node)) or step.action == :fault(:restart(node))
+    )
+    if last?.action == :fault(:crash(node)) { ending.push(:restart(node)) }
     ending.push(:rejoin(node))
   }
 
   ending.push(:crash(:controller(victim)))
-  schedule + ending.map(fault => Scheduled { at, fault })
+  schedule + ending.map(fault => Scheduled { at, action: :fault(fault) })
 }
 
 fn Trace.until(self, end: Time) -> Trace {
@@ -388,7 +393,7 @@ test "the beer stays cool though late messages win an epoch or unseat the surviv
 
   // Half the runs end in an open election, with both controllers' requests in flight.
   election = [Fault.isolate(:witness), :restart(primary), :restart(standby)].map(
-    fault => Scheduled { at: 90s, fault }
+    fault => Scheduled { at: 90s, action: :fault(fault) }
   )
 
   var late_grants = 0, late_orders = 0, unseatings = 0

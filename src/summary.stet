@@ -26,7 +26,7 @@ pub fn Summary.add(edit self, now: Time, event: Event) {
       @coldest = min(@coldest, reading.temperature)
       @warmest = max(@warmest, reading.temperature)
     }
-    :end => {}
+    :target(_, _) | :end => {}
   }
 }
 
