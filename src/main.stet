@@ -67,11 +67,13 @@ fn parse_fault(line: Str, duration: Duration) -> Scheduled {
 
 // Prints the timeline as the run goes, and then the totals. Returns whether all went well.
 fn show_run(plan: Plan, detail: Detail) -> Bool {
+  has_targets = plan.faults.any(scheduled => scheduled.action is :target(_))
   var summary = Summary {}
   io.with_stdout(print => {
     traffic = simulation.run(plan, (now, event) => {
       summary.add(now, event)
-      print(report.timeline(now, event, detail))
+      in_effect = if has_targets { summary.targets.in_effect } else { none }
+      print(report.timeline(now, event, detail, in_effect))
     })
 
     print("\n{report.totals(summary, traffic)}")

@@ -175,3 +175,28 @@ test "a target is missed if both controllers are down as its turn comes" with sc
       == ["!! target 12.0 °C", "-- witness records target 12.0 °C", "-- standby steers to 12.0 °C"]
   })
 }
+
+test "--messages shows targets, but only in a run that's given one" with scenarios {
+  options = "--messages --duration 10s --loss 0 --delay 0 --repeat 0 '3s crash primary'"
+  with_tool(() => {
+    expect not run_command(options).stdout.contains("target")
+    output = run_command("{options} '1s target 12.5'").stdout
+    for line in [
+      "witness > primary: vote for epoch 1, target 18.0 °C",
+      "primary > witness: renewal, epoch 1 beat 1, target 12.5 °C",
+      "witness > primary: confirmation of target 12.5 °C",
+      "primary > witness: renewal, epoch 1 beat 2",
+      "witness > standby: vote for epoch 2, target 12.5 °C",
+    ] {
+      expect output.count("{line}\n") == 1
+    }
+  })
+}
+
+test "a target at the run's last instant is unmet, and has no wait" with scenarios {
+  with_tool(() => {
+    output = run_command("'10m target 12'").stdout
+    expect output.contains("1 given, 0 took effect, 0 overtaken, 1 unmet, longest wait 0.0 s\n")
+    expect output.count(", target 18.0 °C\n") == 21 and output.contains("Faults:    0\n")
+  })
+}

@@ -5,12 +5,14 @@ import ./protocol { ControllerId, Message, Node, Setpoint, Stamp, Target, Time, 
 import ./simulation { Event, Reading }
 import ./summary { Summary }
 import ./tank
+import ./targets { Targets }
 import ./thermostat { Celsius }
 
 pub data Detail { reading_interval: Duration, shows_messages: Bool } where reading_interval > 0s
 
-// Returns the lines of the timeline for one event. Most events have none.
-pub fn timeline(now: Time, event: Event, detail: Detail) -> Text {
+// Returns the lines of the timeline for one event. Most events have none. `in_effect` is the newest
+// target that has taken effect, or none in a run that's given no target, which never mentions one.
+pub fn timeline(now: Time, event: Event, detail: Detail, in_effect: Target? = none) -> Text {
   var lines = List<Text>()
   match event {
     :fault(fault) => lines.push("!! {fault}")
@@ -19,7 +21,10 @@ pub fn timeline(now: Time, event: Event, detail: Detail) -> Text {
       if is_missed { lines.push("-- {target_text(setpoint)} is missed") }
     }
     :delivery(delivery) => {
-      if detail.shows_messages { lines.push("   {message_text(delivery.message)}") }
+      if detail.shows_messages {
+        lines.push("   {message_text(delivery.message, shows_targets: in_effect is not none)}")
+      }
+
       if delivery.effect is some(effect) and effect_text(effect) is some(text) {
         lines.push("-- {text}")
       }
@@ -29,7 +34,7 @@ pub fn timeline(now: Time, event: Event, detail: Detail) -> Text {
       }
     }
     :reading(reading) => if now.round_down(detail.reading_interval) == now {
-      lines.push(reading_text(reading))
+      lines.push(reading_text(reading, in_effect))
     }
     :end => {}
   }
@@ -60,14 +65,15 @@ fn steering_text(id: ControllerId, target: Target) -> Text {
   "{id.name} steers to {target.setpoint} °C"
 }
 
-fn message_text(message: Message) -> Text {
+fn message_text(message: Message, shows_targets: Bool) -> Text {
   (from, to) = message.route()
   contents = match message {
     :request(_, wanted) => "request for epoch {wanted}"
+    :vote(_, epoch, record) if shows_targets => "vote for epoch {epoch}{target_suffix(record)}"
     :vote(_, epoch, _) => "vote for epoch {epoch}"
     :denial(_, newest) => "denial, the newest epoch is {newest}"
     :heartbeat(_, stamp) => "heartbeat, {stamp_text(stamp)}"
-    :renewal(_, stamp, _) => "renewal, {stamp_text(stamp)}"
+    :renewal(_, stamp, proposed) => "renewal, {stamp_text(stamp)}{target_suffix(proposed)}"
     :confirmation(_, _, record) => "confirmation of {target_text(record.setpoint)}"
     :order(order) => "order to {order.position.name}, {stamp_text(order.stamp)}"
     :receipt(_, _, newest) => "receipt, last obeyed {stamp_text(newest)}"
@@ -79,7 +85,11 @@ fn message_text(message: Message) -> Text {
 fn target_text(setpoint: Setpoint) -> Text { "target {setpoint} °C" }
 fn stamp_text(stamp: Stamp) -> Text { "epoch {stamp.epoch} beat {stamp.beat}" }
 
-fn reading_text(reading: Reading) -> Text {
+fn target_suffix(target: Target?) -> Text {
+  if target is some(Target { setpoint, .. }) { ", {target_text(setpoint)}" } else { "" }
+}
+
+fn reading_text(reading: Reading, in_effect: Target?) -> Text {
   command = match reading.in_command {
     [] => "nobody in command"
     [id] => "{id.name} in command"
@@ -87,27 +97,29 @@ fn reading_text(reading: Reading) -> Text {
   }
 
   temperature = reading.temperature
-  "{temperature.to_fixed(2)} °C {gauge(temperature)} {reading.open_valves} open, {command}"
+  bar = gauge(temperature, empty_at: if in_effect is none { 17.0 } else { 2.0 })
+  "{temperature.to_fixed(2)} °C {bar} {reading.open_valves} open, {command}{target_suffix(in_effect)}"
 }
 
-// Draws a bar from 17 °C, which is full when the beer is about to overheat.
-fn gauge(temperature: Celsius) -> Text {
+// Draws a bar, which is full when the beer is about to overheat.
+fn gauge(temperature: Celsius, empty_at: Celsius) -> Text {
   width = 20
-  share = (temperature - 17.0) / (tank.overheats_above - 17.0)
+  share = (temperature - empty_at) / (tank.overheats_above - empty_at)
   filled = (share * F64(width)).round().to_int_clamped(0, width)
   "[{"#".repeat(filled).pad_end(width, '.')}]"
 }
 
 pub fn totals(summary: Summary, traffic: Traffic) -> Text {
-  """
+  var text = """
     Faults:    {summary.faults.with_commas()}
     Messages:  {traffic_text(traffic)}
     Epochs:    {summary.epochs.with_commas()} granted
     Orders:    {orders_text(summary)}
-    Gap:       {gap_text(summary)}
-    Beer:      {beer_text(summary)}
+    Gap:       at most {seconds_text(summary.longest_unattended)} with no order obeyed
 
     """
+  if summary.targets.given() > 0 { text.add("Targets:   {targets_text(summary.targets)}\n") }
+  text + "Beer:      {beer_text(summary)}\n"
 }
 
 fn traffic_text(traffic: Traffic) -> Text {
@@ -120,10 +132,14 @@ fn orders_text(summary: Summary) -> Text {
     + "{summary.refused.with_commas()} refused for an old epoch"
 }
 
-fn gap_text(summary: Summary) -> Text {
-  seconds = summary.longest_unattended.round_up(100ms).float_seconds()
-  "at most {seconds.to_fixed(1)} s with no order obeyed"
+fn targets_text(targets: Targets) -> Text {
+  "{targets.given().with_commas()} given, {targets.took_effect.with_commas()} took effect, "
+    + "{targets.overtaken().with_commas()} overtaken, {targets.unmet().with_commas()} unmet, "
+    + "longest wait {seconds_text(targets.longest_wait)}"
 }
+
+// Rounds up, so that a gap or a wait never looks shorter than it was.
+fn seconds_text(time: Duration) -> Text { "{time.round_up(100ms).float_seconds().to_fixed(1)} s" }
 
 fn beer_text(summary: Summary) -> Text {
   verdict = if summary.overheated() { "OVERHEATED" } else { "never overheated" }

@@ -11,12 +11,13 @@ test "the clock carries into minutes and hours, and goes on past a day" {
 }
 
 test "the gauge keeps its width, however cold or hot the beer is" {
-  expect gauge(each(2.0, 17.0)) == "[....................]"
-  expect gauge(19.5) == "[##########..........]"
-  expect gauge(each(22.0, 40.0)) == "[####################]"
+  expect gauge(each(2.0, 17.0), 17.0) == "[....................]"
+  expect gauge(19.5, 17.0) == "[##########..........]"
+  expect gauge(each(22.0, 40.0), each(2.0, 17.0)) == "[####################]"
 }
 
-expect message_text(:denial(:standby, 3)) == "witness > standby: denial, the newest epoch is 3"
+expect message_text(:denial(:standby, 3), each(false, true))
+  == "witness > standby: denial, the newest epoch is 3"
 
 // Reads the figure back from the totals.
 fn printed_gap(report: Str) -> Duration? {

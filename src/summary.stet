@@ -3,6 +3,7 @@ import ./cluster { Effect }
 import ./protocol { Time }
 import ./simulation { Event }
 import ./tank
+import ./targets { Targets }
 import ./thermostat { Celsius }
 
 pub data Summary {
@@ -13,6 +14,7 @@ pub data Summary {
   refused: Size = 0,
   last_obeyed: Time = 0s,
   longest_unattended: Duration = 0s,  // the longest time in which no valve obeyed an order
+  targets: Targets = Targets.new(),
   coldest: Celsius = tank.starting_temperature,
   warmest: Celsius = tank.starting_temperature,
 }
@@ -21,12 +23,13 @@ pub fn Summary.add(edit self, now: Time, event: Event) {
   @longest_unattended = max(@longest_unattended, now - @last_obeyed)
   match event {
     :fault(_) => @faults += 1
+    :target(_, _) => @targets.note_given(now)
     :delivery(delivery) => if delivery.effect is some(effect) { @add_effect(now, effect) }
     :reading(reading) => {
       @coldest = min(@coldest, reading.temperature)
       @warmest = max(@warmest, reading.temperature)
     }
-    :target(_, _) | :end => {}
+    :end => {}
   }
 }
 
@@ -39,7 +42,8 @@ fn Summary.add_effect(edit self, now: Time, effect: Effect) {
     }
     :judged(_, :ignored) => @ignored += 1
     :judged(_, :refused) => @refused += 1
-    :took_command(_, _, _) | :stepped_down(_, _) | :recorded(_) | :steered(_, _) => {}
+    :took_command(_, _, target) | :steered(_, target) => @targets.note_steered(target, now)
+    :stepped_down(_, _) | :recorded(_) => {}
   }
 }
 
