@@ -1,6 +1,6 @@
 import ./cluster { Effect }
 import ./network { Percent }
-import ./protocol { Epoch, ValveId }
+import ./protocol { Epoch, Target, ValveId, starting_target }
 import ./takeover
 
 const primary: Node = :controller(:primary)
@@ -209,10 +209,14 @@ fn Trace.expect_safe(self) {
 
 // Spaces the faults out, each up to 25.5 seconds after the last.
 fn spaced(steps: [(u8, Fault)]) -> List<Scheduled> {
+  spaced_actions(steps.map(((tenths, fault)) => (tenths, Action.fault(fault))))
+}
+
+fn spaced_actions(steps: [(u8, Action)]) -> List<Scheduled> {
   var at = 0s, schedule = List<Scheduled>()
-  for (tenths, fault) in steps {
+  for (tenths, action) in steps {
     at += 100ms * Int(tenths)
-    schedule.push(Scheduled { at, action: :fault(fault) })
+    schedule.push(Scheduled { at, action })
   }
 
   schedule
@@ -336,11 +340,11 @@ fn World.run_until(edit self, end: Time, edit trace: Trace) {
 // This ties the proof in takeover.stet to the program's own loop.
 test "with no loss or delay, a run takes the very steps that the takeover's proof covers" (
   seed: Int,
-  steps: List<(u8, Fault)>,
+  steps: List<(u8, Action)>,
   victim: ControllerId,
   repeat: Percent,
 ) {
-  schedule = spaced(steps)
+  schedule = spaced_actions(steps)
   start = end_of(schedule).round_up(1s) + 1s
   ending = killing(victim, start - 500ms, schedule)
   var world =
@@ -430,4 +434,166 @@ test "after chaos on a rough network, the standby takes over within a minute, an
   expect trace.until(6m).both_valves_obey(:standby, since: 5m)
   trace.since(6m).expect_reign_of(:standby)
   expect trace.warmest() <= tank.overheats_above and trace.since(7m).holds_temperature()
+}
+
+// Each time that a controller began to steer to a target.
+fn Trace.steerings(self) -> List<(Time, ControllerId, Target)> {
+  @effects().filter_map(((at, effect)) => {
+    if effect is :took_command(id, _, target) | :steered(id, target) {
+      (at, id, target)
+    } else {
+      none
+    }
+  })
+}
+
+// Checks that no target is made up or undone, without looking inside any node.
+fn Trace.expect_targets_kept(self) {
+  var given = List<Target>(), recorded: List<Target> = [starting_target]
+  var epochs = Map<ControllerId, Epoch>(), steered = Map<Epoch, List<Target>>()
+  var last_obeyed = Map<ValveId, Int>()
+  for (_, event) in @events {
+    if event is :target(setpoint, _) { given.push(Target { serial: given.size + 1, setpoint }) }
+    :delivery(Delivery { effect: some(effect), .. }) = event else continue
+    if effect is :took_command(id, epoch, _) { epochs[id] = epoch }
+    match effect {
+      :recorded(target) => {
+        expect given.has(target) and recorded.all(earlier => earlier.serial < target.serial)
+        recorded.push(target)
+      }
+      :took_command(id, _, target) | :steered(id, target) => {
+        expect recorded.has(target)
+        epoch = epochs.get(id) else panic("it steers without having taken command")
+        for other, targets in steered {
+          if other <= epoch {
+            expect targets.all(earlier => earlier.serial <= target.serial)
+          }
+
+          if other > epoch { expect targets.all(later => later.serial >= target.serial) }
+        }
+
+        steered.get_or_insert(epoch, []).push(target)
+      }
+      :judged(order, :obeyed) => {
+        expect steered.get(order.stamp.epoch) is some(targets) and targets.has(order.target)
+        expect order.target.serial >= (last_obeyed.get(order.to) else 0)
+        last_obeyed[order.to] = order.target.serial
+      }
+      else => {}
+    }
+  }
+}
+
+test "no faults and no network can undo a target, or make one up" (
+  seed: Int,
+  steps: List<(u8, Action)>,
+  loss: Percent,
+  repeat: Percent,
+  delay: Percent,
+  max_delay_seconds: u8,
+) {
+  conditions = Conditions { loss, repeat, delay, max_delay: 1s * Int(max_delay_seconds) }
+  schedule = spaced_actions(steps)
+  trace = trace_of(Plan { seed, duration: end_of(schedule) + 1m, conditions, faults: schedule })
+  trace.expect_safe()
+  trace.expect_targets_kept()
+}
+
+test "targets hold through chaos, though late messages bring old ones back to a controller" {
+  slow = Conditions { loss: 10, repeat: 30, delay: 80, max_delay: 40s }
+  changes = List.filled_by(200, i => Scheduled {
+    at: 6s * i,
+    action: :target(Setpoint.units(100 + i % 111)),
+  })
+
+  var behind = 0, overruled = 0
+  for seed in 1..=80 {
+    trace = trace_of(Plan {
+      seed,
+      duration: 20m,
+      conditions: slow,
+      faults: changes + faults.chaos(seed, 20m),
+    })
+
+    trace.expect_safe()
+    trace.expect_targets_kept()
+
+    var newest = 0
+    for (_, _, target) in trace.steerings() {
+      if target.serial < newest { behind += 1 }
+      newest = max(newest, target.serial)
+    }
+
+    overruled += trace.effects().count(((_, effect)) => effect is :judged(_, :refused))
+  }
+
+  // A replaced controller has to lag now and then, or the runs would show little.
+  expect behind >= 3 and overruled >= 3
+}
+
+test "a commander that's in touch steers to its saved target within 3 seconds" (
+  seed: Int,
+  steps: List<(u8, Action)>,
+  pause_ms: u16,
+  setpoint: Setpoint,
+  reached: ValveId,
+  repeat: Percent,
+) {
+  // The target is given as the troubles end. The commander may have fallen silent by then.
+  schedule = spaced_actions(steps)
+  start = end_of(schedule) + 1ms * Int(pause_ms)
+  var world =
+    World.new(Plan { seed, duration: start, conditions: Conditions { repeat }, faults: schedule })
+  var trace = Trace { events: [] }
+  world.run_until(start, edit trace)
+  term = copy world.cluster.witness.term
+  id = term.holder else return
+  commander = world.cluster.controller(id)
+  if not commander.is_in_command() or commander.epoch != term.epoch { return }
+  for node in [Node.witness, :valve(reached)] {
+    if not world.cluster.is_running(node) { world.cluster.restart(node, start) }
+    world.cluster.mend(:controller(id), node)
+  }
+
+  target = Target { serial: world.cluster.setpoints.size, setpoint }
+  expect world.cluster.give_target(setpoint)
+  world.run_until(start + 3s, edit trace)
+  if world.cluster.witness.term == term {
+    expect world.cluster.controller(id).steered_target() == target
+  }
+}
+
+test "a commander that had fallen silent needs two beats to steer to its target" {
+  lower: Node = :valve(:lower)
+  troubles = [
+    (1m, Fault.crash(standby)),
+    (1m, Fault.crash(:valve(:upper))),
+    (1m, Fault.crash(lower)),
+    (120050ms, Fault.restart(lower)),
+  ]
+  schedule = troubles.map(((at, fault)) => Scheduled { at, action: :fault(fault) })
+  given = Scheduled { at: 90s, action: :target(12.5) }
+  trace = trace_of(Plan { seed: each(1..=20), duration: 3m, faults: schedule + [given] })
+  [_, (at, _, target)] = trace.steerings() else panic("it should steer to two targets")
+  expect 122s < at <= 122100ms and target.setpoint == 12.5
+}
+
+test "a takeover keeps any target, and the beer settles there without overheating" (
+  seed: Int,
+  setpoint: Setpoint,
+  is_warmest: Bool,
+  dies_after_seconds: u8,
+) {
+  wanted: Setpoint = if is_warmest { 21.0 } else { setpoint }
+  dies = 10m + 1s * Int(dies_after_seconds)
+  schedule = [
+    Scheduled { at: 0s, action: :target(wanted) },
+    Scheduled { at: dies, action: :fault(:crash(primary)) },
+  ]
+  trace =
+    trace_of(Plan { seed, duration: 20m, conditions: Conditions { repeat: 20 }, faults: schedule })
+  expect trace.terms() == [(:primary, 1), (:standby, 2)] and trace.warmest() <= 21.5
+  expect trace.since(dies + 1m)
+    .readings()
+    .all(reading => (reading.temperature - F64(wanted)).abs() <= 0.4)
 }
