@@ -64,6 +64,63 @@ pub type Cluster {
     if message is :order(order) { @controllers[Int(order.from)].has_reached(order.stamp) }
   }
 
+  // Every target that a node holds, or that was ever sent, is the starting one or the brewer's.
+  claim @setpoints.first() == starting_target.setpoint and is_given(@setpoints, @witness.record)
+  claim every controller in @controllers { is_given(@setpoints, controller.saved_target) }
+  claim every message in @network.history {
+    if message is :renewal(_, _, some(target)) { is_given(@setpoints, target) }
+  }
+
+  claim every message in @network.history {
+    if target_told(message) is some(target) {
+      is_given(@setpoints, target) and target.serial <= @witness.record.serial
+    }
+  }
+
+  // A commander only steers to a record that the witness sent it for its epoch.
+  claim every controller in @controllers {
+    if controller.steered_target() is some(target) {
+      @network.history.has(:vote(controller.id, controller.epoch, target))
+        or @network.history.has(:confirmation(controller.id, controller.epoch, target))
+    }
+  }
+
+  // No vote, confirmation or order has an older target than one from an earlier epoch.
+  claim every a in @network.history {
+    every b in @network.history { not undoes_target(a, b) }
+  }
+
+  // Nor does an order have an older target than an earlier one of its own epoch.
+  claim every a in @network.history {
+    every b in @network.history { not is_step_back(a, b) }
+  }
+
+  claim every message in @network.history {
+    if message is :order(order) { @controllers[Int(order.from)].has_kept_up_with(order) }
+  }
+
+  // A confirmation never comes from a later epoch than its recipient's.
+  claim every message in @network.history {
+    match message {
+      :renewal(id, Stamp { epoch, .. }, _) | :confirmation(id, epoch, _) =>
+        epoch <= @controllers[Int(id)].epoch
+      else => true
+    }
+  }
+
+  // Only the brewer's panel gives a target, or changes the one that a controller has saved.
+  claim every pub method except [give_target] {
+    @setpoints == old @setpoints and every id: ControllerId {
+      @controller(id).saved_target == (old self).controller(id).saved_target
+    }
+  }
+
+  // Nothing sets the record back, and a later moment's history has all of an earlier one's.
+  claim every pub method { @witness.record.serial >= old @witness.record.serial }
+  claim every pub method {
+    every message in old @network.history { @network.history.has(message) }
+  }
+
   // Nobody has asked for more than the next epoch, so a grant makes every earlier request stale.
   claim every message in @network.history {
     if message is :request(_, wanted) { wanted <= @witness.term.epoch + 1 }
@@ -143,6 +200,34 @@ spec fn epoch_told(message: Message) -> Int {
     :heartbeat(_, stamp) | :renewal(_, stamp, _) | :receipt(_, _, stamp) => stamp.epoch
     :order(order) => order.stamp.epoch
   }
+}
+
+spec fn is_given(setpoints: [Setpoint], target: Target) -> Bool {
+  setpoints.get(target.serial) == target.setpoint
+}
+
+// The target that a message says has been recorded.
+spec fn target_told(message: Message) -> Target? {
+  match message {
+    :vote(_, _, record) | :confirmation(_, _, record) => record
+    :order(order) => order.target
+    else => none
+  }
+}
+
+spec fn undoes_target(a: Message, b: Message) -> Bool {
+  target_told(a) is some(earlier)
+    and target_told(b) is some(later)
+    and epoch_told(a) < epoch_told(b)
+    and later.serial < earlier.serial
+}
+
+spec fn is_step_back(a: Message, b: Message) -> Bool {
+  a is :order(earlier)
+    and b is :order(later)
+    and earlier.stamp.epoch == later.stamp.epoch
+    and earlier.stamp.beat < later.stamp.beat
+    and later.target.serial < earlier.target.serial
 }
 
 // What came of a message, if it was anything that an onlooker would notice.
@@ -377,6 +462,8 @@ fn Cluster.handle_renewal(
   proposed: Target?,
   now: Time,
 ) -> Effect? {
+  proved require @network.history.has(:renewal(from, stamp, proposed))
+
   @witness.renew(stamp, now)
   before = @witness.record
   if not @witness.heed(stamp.epoch, try proposed) { return none }
@@ -404,6 +491,17 @@ fn change_of_command(before: Controller, after: Controller) -> Effect? {
 // The brewer's panel is wired to both controllers, apart from the network. Returns whether either
 // was running to save the target.
 pub fn Cluster.give_target(edit self, setpoint: Setpoint) -> Bool {
+  claim @setpoints == old @setpoints + [setpoint] and identical(@network, old @network)
+  claim result == any id: ControllerId { @is_running(:controller(id)) }
+
+  // Each that's running saves it as the newest of all, and goes on steering as it was.
+  claim every id: ControllerId {
+    @controller(id).role == (old self).controller(id).role
+      and if @is_running(:controller(id)) {
+        @controller(id).saved_target == Target { serial: old @setpoints.size, setpoint }
+      }
+  }
+
   target = Target { serial: @setpoints.size, setpoint }
   @setpoints.push(setpoint)
   if @is_running(:controller(:primary)) { @controllers[0].save_target(target) }
@@ -492,4 +590,37 @@ pub proof fn no_valve_is_ahead_of_its_commander(cluster: Cluster, id: Controller
   commander = cluster.controllers[Int(id)]
   if not commander.is_in_command() { return }
   prove has_vote(cluster.network.history, id, commander.epoch)
+}
+
+// No failover undoes a target. `later` is the same run as `earlier`, at that moment or any after
+// it.
+pub proof fn no_later_epoch_steers_to_an_older_target(
+  earlier: Cluster,
+  later: Cluster,
+  a: ControllerId,
+  b: ControllerId,
+) {
+  require every message in earlier.network.history { later.network.history.has(message) }
+  require earlier.controller(a).epoch < later.controller(b).epoch
+
+  claim if earlier.controller(a).steered_target() is some(first)
+      and later.controller(b).steered_target() is some(second) {
+    second == first or second.serial > first.serial
+  }
+}
+
+// A valve has got at least as far as each order that it has obeyed, and only obeys one that's news.
+pub proof fn no_valve_goes_back_to_an_older_target(cluster: Cluster, obeyed: Order, next: Order) {
+  require cluster.network.history.has(:order(obeyed)), cluster.network.history.has(:order(next))
+  require not obeyed.stamp.is_after(cluster.valve(next.to).newest)
+  require next.stamp.is_after(cluster.valve(next.to).newest)
+
+  claim next.target == obeyed.target or next.target.serial > obeyed.target.serial
+}
+
+pub proof fn no_commander_makes_up_a_target(cluster: Cluster, id: ControllerId) {
+  claim if cluster.controller(id).steered_target() is some(target) {
+    target == starting_target
+      or (target.serial >= 1 and cluster.setpoints.get(target.serial) == target.setpoint)
+  }
 }

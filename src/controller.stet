@@ -165,6 +165,12 @@ pub spec fn Controller.has_reached(self, stamp: Stamp) -> Bool {
   if @latest_stamp() is some(latest) { not stamp.is_after(latest) } else { stamp.epoch <= @epoch }
 }
 
+// While it commands the order's epoch, it steers to that order's target or a newer one.
+pub spec fn Controller.has_kept_up_with(self, order: Order) -> Bool {
+  target = @steered_target() else return true
+  @epoch != order.stamp.epoch or target.serial >= order.target.serial
+}
+
 // Orders go out on every beat, so none has to be retried. A controller that no valve answers keeps
 // trying them, but falls silent toward the others, so that its partner can have a turn.
 fn Command.messages(self, from: ControllerId, epoch: Epoch, saved: Target) -> List<Message> {

@@ -40,11 +40,7 @@ pub data Target { serial: Size, setpoint: Setpoint }
 
 pub const starting_target = Target { serial: 0, setpoint: 18.0 }
 
-pub fn Target.is_newer_than(self, other: Target) -> Bool {
-  claim result == (@serial > other.serial)
-
-  @serial > other.serial
-}
+pub fn Target.is_newer_than(self, other: Target) -> Bool { @serial > other.serial }
 
 // A valve doesn't read `target`. It says what the order was made for, so that it can be checked.
 pub data Order { from: ControllerId, to: ValveId, stamp: Stamp, position: Position, target: Target }
