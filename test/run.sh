@@ -20,6 +20,13 @@ expect_text first 'never overheated'
 expect_text chaos 'refuses'
 expect_text chaos 'never overheated'
 
+# The same month, with a new target every hour.
+set --
+for i in $(seq 0 719); do set -- "$@" "${i}h target $((10 + i % 11)).$((i % 10))"; done
+"$PROGRAM" --chaos --duration 30d --every 1d "$@" > targets
+expect_text targets '720 given'
+expect_text targets 'never overheated'
+
 # Output that can't be written is an error of its own.
 if [ -w /dev/full ]; then
   code=0
