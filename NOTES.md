@@ -6,6 +6,10 @@
   which may be days later, and then takes effect. To see it, run with `'1m crash primary'
   '61s target 12' '62s restart primary' '62s cut standby witness' '2m mend standby witness'
   '8m crash primary'`.
+- **Is 21 °C too warm a target?** It leaves 0.7 °C between the valves opening and the beer
+  overheating, which is about 75 s with no cooling. A takeover fits easily, but a long outage of the
+  witness or a very bad network doesn't. To see it, run with `--chaos --seed 84 --duration 1d
+  '0s target 21'`.
 
 ## Rules that must always hold
 1. A controller never takes command without the witness's vote, however long its partner has been
@@ -51,7 +55,8 @@
   it hears from the new one. A reading shows what the controllers think: "both claim command", or the
   old one's name alone if the new one is down.
 - The valves are ordered open above the steered target plus 0.3 °C, and shut below it minus 0.3 °C.
-  Each controller reads the true temperature from its own probe.
+  Either one alone can cool the tank to about 12.9 °C, so a colder target needs both. Each controller
+  reads the true temperature from its own probe.
 - A valve shuts when it crashes, and after 30 s with no new order, so that one that's cut off can't
   chill the beer for good. With both shut, beer at 18 °C overheats in about seven minutes.
 - A message takes 1 to 50 ms, plus any delay. It's dropped if, as it arrives, its link is cut or its

@@ -1,9 +1,10 @@
 # Fermenter controller failover pair
 
-Two controllers keep a fermentation tank at 18 °C by opening and shutting two cooling valves. A
-witness decides which is in command by granting it an epoch, and the valves refuse orders from older
-epochs. This program runs all five nodes on a simulated network that loses, delays and repeats
-messages, and crashes them as you ask. The same command line always gives the same run.
+Two controllers keep a fermentation tank at the brewer's target, 18 °C at first, by opening and
+shutting two cooling valves. A witness decides which is in command by granting it an epoch, and the
+valves refuse orders from older epochs. This program runs all five nodes on a simulated network that
+loses, delays and repeats messages, and crashes them as you ask. The same command line always gives
+the same run.
 
 ## Running it
 Build it with `stet build`, which writes tmp/main.
@@ -48,11 +49,45 @@ the two ends of a link. The nodes are `primary`, `standby`, `witness`, `upper-va
 It exits with 0, or with 1 if the beer passed 22 °C, 2 for a wrong command line, and 3 if output was
 lost. A closed pipe, as with `| head`, ends it quietly with 141.
 
+## Changing the target
+A target goes among the faults. It's from 10 to 21 °C, with at most one decimal.
+
+    $ tmp/main --duration 3m --every 1m '1m target 12.5' '90s crash primary'
+    0:00:00.000  18.00 °C [################....] 0 open, nobody in command, target 18.0 °C
+    0:00:00.027  -- witness grants epoch 1 to primary
+    0:00:00.035  -- primary takes command in epoch 1
+    0:01:00.000  !! target 12.5 °C
+    0:01:00.000  17.74 °C [################....] 0 open, primary in command, target 18.0 °C
+    0:01:00.020  -- witness records target 12.5 °C
+    0:01:00.053  -- primary steers to 12.5 °C
+    0:01:30.000  !! crash primary
+    0:01:35.019  -- witness grants epoch 2 to standby
+    0:01:35.060  -- standby takes command in epoch 2
+    0:01:35.060  -- standby steers to 12.5 °C
+    0:02:00.000  16.25 °C [##############......] 2 open, standby in command, target 12.5 °C
+    0:03:00.000  14.95 °C [#############.......] 2 open, standby in command, target 12.5 °C
+
+    Faults:    1
+    Messages:  1,033 sent, 62 lost, 40 delayed, 44 repeated
+    Epochs:    2 granted
+    Orders:    313 obeyed, 19 late or repeated, 0 refused for an old epoch
+    Gap:       at most 7.1 s with no order obeyed
+    Targets:   1 given, 1 took effect, 0 overtaken, 0 unmet, longest wait 0.1 s
+    Beer:      14.95 to 18.32 °C, never overheated
+
+Each controller that's running saves the target, but none steers to it until the witness has recorded
+it. It takes effect when a controller first steers to it, and is overtaken if a newer one gets there
+first. In a run with targets, the gauge spans 2 to 22 °C, and not 17 to 22.
+
+**One valve alone can only get the beer down to about 12.9 °C,** so a colder target needs both. The
+beer overheats above 22 °C whatever the target, so at 21 °C it has only about 75 s to spare if the
+cooling stops.
+
 ## How it works
 | Node | Its rules | On its disk |
 |-|-|-|
-| [Controller](src/controller.stet) | In command, it sends orders to the valves, a heartbeat to its partner and a renewal to the witness, each second. Otherwise it asks for the next epoch after 5 s without a heartbeat. It steps down when it hears of a newer epoch. | the newest epoch it knows of |
-| [Witness](src/witness.stet) | It grants a new epoch only after 5 s without a renewal from the last one's holder. | the newest epoch, and its holder |
+| [Controller](src/controller.stet) | In command, it sends orders to the valves, a heartbeat to its partner and a renewal to the witness, each second. Otherwise it asks for the next epoch after 5 s without a heartbeat. It steps down when it hears of a newer epoch. It steers to the target in its vote, and its renewals carry any newer one that it has saved, until the witness confirms that. | the newest epoch it knows of, and the last target it was given |
+| [Witness](src/witness.stet) | It grants a new epoch only after 5 s without a renewal from the last one's holder. It records and confirms targets from that epoch alone, and every vote carries its record. | the newest epoch, its holder, and the newest target |
 | [Valve](src/valve.stet) | It obeys an order only if that's newer than the last it obeyed. | that order's epoch and beat |
 
 [src/cluster.stet](src/cluster.stet) joins them to the network, and states the rules that span nodes.
@@ -81,18 +116,26 @@ the disk survives.
 - Each beat hands the network just the messages that a controller owes. One that isn't lost stays in
   flight until its turn, and then its recipient acts on it and replies, unless it's down or the link
   is cut. Each fault cuts or mends just the links that it names.
+- Once a controller has steered to a target, any commander of a later epoch steers to that target or
+  a newer one. No valve obeys an order made for an older target than one it has already obeyed.
+- A controller only steers to the starting 18.0 °C, or to a target that the brewer gave and the
+  witness recorded and sent it.
+- Each step of a change happens as it should. Every controller that's running saves the target, a
+  commander's renewals carry it while it's newer than the one it steers to, the witness records and
+  confirms it for its newest epoch alone, and the commander steers to it on hearing so.
 
 **The takeover** is proved in [src/takeover.stet](src/takeover.stet). Say that one controller is
 down, and the other can reach the witness and both valves. Whatever came before, on the ninth beat
 and on every one after it, the survivor is in command and both valves obey it. They're open if the
-thermostat finds the beer too warm, and shut if it finds it too cold. That proof stops in these places:
+thermostat finds the beer too warm for the target that the survivor steered to as that beat began, and
+shut if it finds it too cold. That proof stops in these places:
 - It counts from a beat at which no old message is still in flight, and no wait has more than 5 s to
   run. Every wait is set to 5 s, so that holds as long as time doesn't run backward.
-- From then on there's no new fault, nothing is lost, and each beat's messages and replies arrive
-  before the next beat. They may come in any order, or twice.
+- From then on there's no new fault or target, nothing is lost, and each beat's messages and replies
+  arrive before the next beat. They may come in any order, or twice.
 - It takes the thermostat's two temperatures from the code, and looks at the valves just after each
-  beat's orders. That those are 18.3 and 17.7 °C, and that a valve stays open between beats, is only
-  tested.
+  beat's orders. That those are 0.3 °C either side of the target, and that a valve stays open between
+  beats, is only tested.
 - It drives the real cluster with a loop of its own, and doesn't show that a beat's deliveries end.
   That the program's loop takes the same steps is only tested.
 
@@ -106,11 +149,15 @@ No proof covers a run that panics, as one would if an epoch or a beat overflowed
 - **A takeover on a network that stays bad.** With 20% lost and 10% delayed by up to 10 s, it takes
   under a minute and lasts, on each of 200 seeds. A network that loses or delays enough can hold off
   a takeover for any length of time.
-- **That the beer stays cool.** In the generated takeovers it warms by no more than it could in the
-  time allowed, and settles between 17.6 and 18.4 °C. It doesn't overheat on those 200 seeds, or in a
-  simulated month of `--chaos`.
+- **That a target takes effect within 3 s,** if nothing is lost or delayed and the newest epoch's
+  commander is in touch with the witness and a valve. It's tried after generated crashes and cuts.
+- **That the beer stays cool.** In the generated takeovers at 18 °C it warms by no more than it could
+  in the time allowed, and settles between 17.6 and 18.4 °C. It doesn't overheat on those 200 seeds,
+  or in a simulated month of `--chaos`. At other targets, up to 21 °C, it stays within 0.4 °C of the
+  target after a takeover with nothing lost or delayed. At 21 °C, `--chaos` can overheat it.
 - That the partner takes over from a commander that's alive but reaches no valve.
-- That faults, messages and beats happen in order of time.
-- The timeouts' exact lengths, the network's rates, the tank, the command line and the report.
+- That faults, targets, messages and beats happen in order of time.
+- The timeouts' exact lengths, the network's rates, the tank, the command line and the report,
+  including its count of targets.
 - That a run repeats exactly. The compiler also checks that the simulation reads no real clock and
   no outside randomness.
