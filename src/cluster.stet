@@ -429,7 +429,8 @@ pub spec fn Cluster.reply_to(self, message: Message) -> [Message] {
 fn Cluster.handle(edit self, message: Message, now: Time) -> Effect? {
   proved require @network.history.has(message), @is_running(message.route().1)
 
-  before = @controllers
+  (_, recipient) = message.route()
+  before = if recipient is :controller(id) { copy @controller(id) } else { none }
   match message {
     :request(from, wanted) => return @handle_request(from, wanted, now)
     :order(order) => return @handle_order(order, now)
@@ -441,7 +442,8 @@ fn Cluster.handle(edit self, message: Message, now: Time) -> Effect? {
     :receipt(_, to, newest) => @controllers[Int(to)].receive_receipt(newest, now)
   }
 
-  change_of_command(before[0], @controllers[0]) else change_of_command(before[1], @controllers[1])
+  earlier = try before
+  change_of_command(earlier, @controller(earlier.id))
 }
 
 fn Cluster.handle_request(edit self, from: ControllerId, wanted: Epoch, now: Time) -> Effect? {

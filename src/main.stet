@@ -73,7 +73,8 @@ fn show_run(plan: Plan, detail: Detail) -> Bool {
     traffic = simulation.run(plan, (now, event) => {
       summary.add(now, event)
       in_effect = if has_targets { summary.targets.in_effect } else { none }
-      print(report.timeline(now, event, detail, in_effect))
+      lines = report.timeline(now, event, detail, in_effect)
+      if not lines.is_empty() { print(lines) }
     })
 
     print("\n{report.totals(summary, traffic)}")

@@ -39,6 +39,7 @@ pub fn timeline(now: Time, event: Event, detail: Detail, in_effect: Target? = no
     :end => {}
   }
 
+  if lines.is_empty() { return "" }
   lines.map(line => "{clock(now)}  {line}\n").join("")
 }
 
