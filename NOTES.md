@@ -1,15 +1,10 @@
 # Notes
 
 ## Open questions about the spec
-- **Should a controller that isn't in command pass on a target?** Only a commander's renewals carry
-  one. So if the commander was down when it was given, it stays unmet until the partner takes over,
-  which may be days later, and then takes effect. To see it, run with `'1m crash primary'
-  '61s target 12' '62s restart primary' '62s cut standby witness' '2m mend standby witness'
-  '8m crash primary'`.
-- **Is 21 °C too warm a target?** It leaves 0.7 °C between the valves opening and the beer
-  overheating, which is about 75 s with no cooling. A takeover fits easily, but a long outage of the
-  witness or a very bad network doesn't. To see it, run with `--chaos --seed 84 --duration 1d
-  '0s target 21'`.
+- **May a controller have a number of its own, apart from its disk?** The ticket for spares doesn't
+  give it one, but rules 4 and 6 need it. By name alone, the witness would vote a spare the old unit's
+  epoch, and the valves would take its orders for repeats while the beer overheats. So each unit has a
+  number built in, which its requests and the witness's votes carry. It's never printed.
 
 ## Rules that must always hold
 1. A controller never takes command without the witness's vote, however long its partner has been
@@ -28,10 +23,13 @@
    witness recorded.
 8. While nothing is lost or delayed, and the newest epoch's commander stays in touch with the witness
    and a valve, it steers to its saved target, or a newer one, within 3 s.
+9. A swap changes no other node, and no link.
+10. A spare only ever offers the witness a target that was given after it was fitted.
+11. A spare never commands an epoch that was granted before it was fitted, or to another unit.
 
 ## Other rules
-- Each node has a small disk, which is written before the node sends anything and is never lost.
-  Nodes don't lie, and the network doesn't alter messages.
+- Each node has a small disk, which is written before the node sends anything. It's only lost
+  when a controller is swapped for a spare. Nodes don't lie, and the network doesn't alter messages.
 - Whoever is in command stays there. The primary doesn't take command back when it returns.
 - While the witness is down, the controller in command carries on. If that one dies too, or merely
   restarts, nobody takes over and the beer may overheat.
@@ -79,6 +77,10 @@
 - The brewer's panel is wired to both controllers, apart from the network. Each that's running saves
   the target on its disk. If both are down, the target is reported as missed.
 - A commander's renewals carry its saved target while that's newer than the one it steers to.
+- A controller that isn't in command doesn't pass on a target. One that only it has saved stays unmet
+  until it takes over, which may be days later, and then takes effect.
+- 21 °C is the warmest target, though it leaves only about 75 s without cooling. A takeover fits in
+  that, but a long outage of the witness or a very bad network doesn't.
 - The witness heeds such a renewal, even a late or repeated one, only from its newest epoch. It saves
   the target if that's newer than its record, and either way confirms its record. A renewal from an
   older epoch gets no reply.
@@ -91,3 +93,17 @@
 - In a run that's given any target, each reading ends with the newest that has taken effect, the
   gauge spans 2 to 22 °C, `--messages` shows the targets that votes and renewals carry, and the totals
   count the targets. Their longest wait is among those that took effect, rounded up like the gap.
+
+### Spares
+- `replace` swaps a controller for a spare, whether it's running or down, any number of times. It's a
+  fault like the others, but `--chaos` never does it, and it's refused for the witness or a valve.
+  Elsewhere in these notes, a "replaced" controller is one whose epoch is no longer the newest.
+- A spare runs at once, with no epoch and no saved target. It listens for 5 s, even as the primary at
+  0s, and then asks for the epoch after the newest that it has heard of.
+- It has the old unit's name and links. Cuts stay, and messages on their way to or from that name
+  still arrive. The swap sends nothing, and its `!!` line is all that it adds to the report.
+- The witness grants an epoch to one unit. To a spare that asks for the old unit's epoch, it sends a
+  denial, as it would to the partner.
+- A vote for the old unit only tells the spare of that epoch, even if the old unit never got it.
+- A target that only the old unit had saved goes with it, and isn't reported as missed. But if that
+  unit's renewal is already on its way, the witness may still record the target.
