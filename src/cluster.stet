@@ -7,8 +7,8 @@ import random
 import ./controller { Controller, Watch }
 import ./network { Conditions, Network }
 import ./protocol {
-  ControllerId, Epoch, Message, Node, Order, Setpoint, Stamp, Target, Time, ValveId, silence_limit,
-  starting_target,
+  ControllerId, Epoch, Message, Node, Order, Setpoint, Stamp, Target, Time, Unit, ValveId,
+  silence_limit, starting_target,
 }
 import ./thermostat { Celsius }
 import ./valve { Valve, Verdict }
@@ -25,17 +25,21 @@ pub type Cluster {
 }
   claim @controllers[0].id == :primary and @controllers[1].id == :standby
 
-  // A controller is only in command of an epoch that the witness voted it.
+  // A controller is only in command of an epoch that the witness voted to that very unit.
   claim every controller in @controllers {
-    if controller.is_in_command() { has_vote(@network.history, controller.id, controller.epoch) }
+    if controller.is_in_command() {
+      any message in @network.history {
+        message is :vote(to, epoch, _) and to == controller.unit() and epoch == controller.epoch
+      }
+    }
   }
 
-  // The same goes for every order that was ever sent.
+  // Every order that was ever sent is from an epoch that was voted to its sender's name.
   claim every message in @network.history {
     if message is :order(order) { has_vote(@network.history, order.from, order.stamp.epoch) }
   }
 
-  // No epoch was ever voted to both controllers.
+  // No epoch was ever voted to both controllers, or to two units with one name.
   claim every a in @network.history {
     every b in @network.history { not is_double_vote(a, b) }
   }
@@ -80,7 +84,7 @@ pub type Cluster {
   // A commander only steers to a record that the witness sent it for its epoch.
   claim every controller in @controllers {
     if controller.steered_target() is some(target) {
-      @network.history.has(:vote(controller.id, controller.epoch, target))
+      @network.history.has(:vote(controller.unit(), controller.epoch, target))
         or @network.history.has(:confirmation(controller.id, controller.epoch, target))
     }
   }
@@ -184,12 +188,12 @@ pub type Cluster {
 
 spec fn has_vote(history: [Message], id: ControllerId, epoch: Epoch) -> Bool {
   any message in history {
-    message is :vote(to, voted, _) and to == id and voted == epoch
+    message is :vote(to, voted, _) and to.id == id and voted == epoch
   }
 }
 
 spec fn is_double_vote(a: Message, b: Message) -> Bool {
-  a is :vote(:primary, first, _) and b is :vote(:standby, second, _) and first == second
+  a is :vote(one, first, _) and b is :vote(other, second, _) and first == second and one != other
 }
 
 // The epoch that a message says has been granted.
@@ -391,11 +395,13 @@ pub spec fn Cluster.has_acted_on(self, before: Cluster, message: Message, now: T
         or @witness.has_changed_only_record(before.witness))
     :confirmation(to, _, record) =>
       @controller(to).has_noted_confirmation(before.controller(to), record)
-    :vote(to, epoch, record) => if epoch > before.controller(to).epoch {
-      @controller(to).latest_stamp() == Stamp { epoch, beat: 0 }
-        and @controller(to).steered_target() == record
+    :vote(to, epoch, record) => if to != before.controller(to.id).unit() {
+      @controller(to.id).has_learned(before.controller(to.id), epoch)
+    } else if epoch > before.controller(to.id).epoch {
+      @controller(to.id).latest_stamp() == Stamp { epoch, beat: 0 }
+        and @controller(to.id).steered_target() == record
     } else {
-      @controller(to) == before.controller(to)
+      @controller(to.id) == before.controller(to.id)
     }
     :denial(to, newest) => @controller(to).has_learned(before.controller(to), newest)
     :heartbeat(from, stamp) =>
@@ -416,7 +422,7 @@ pub spec fn Cluster.reply_to(self, message: Message) -> [Message] {
     :request(from, _) => if holder == from {
       [:vote(from, epoch, @witness.record)]
     } else {
-      [:denial(from, epoch)]
+      [:denial(from.id, epoch)]
     }
     :renewal(from, stamp, some(_)) if stamp.epoch == epoch => [
       :confirmation(from, epoch, @witness.record),
@@ -436,7 +442,7 @@ fn Cluster.handle(edit self, message: Message, now: Time) -> Effect? {
     :order(order) => return @handle_order(order, now)
     :renewal(from, stamp, proposed) => return @handle_renewal(from, stamp, proposed, now)
     :confirmation(to, _, record) => @controllers[Int(to)].receive_confirmation(record)
-    :vote(to, epoch, record) => @controllers[Int(to)].receive_vote(epoch, record)
+    :vote(to, epoch, record) => @controllers[Int(to.id)].receive_vote(to, epoch, record, now)
     :denial(to, newest) => @controllers[Int(to)].learn_epoch(newest, now)
     :heartbeat(from, stamp) => @controllers[Int(from.partner())].receive_heartbeat(stamp, now)
     :receipt(_, to, newest) => @controllers[Int(to)].receive_receipt(newest, now)
@@ -446,15 +452,15 @@ fn Cluster.handle(edit self, message: Message, now: Time) -> Effect? {
   change_of_command(earlier, @controller(earlier.id))
 }
 
-fn Cluster.handle_request(edit self, from: ControllerId, wanted: Epoch, now: Time) -> Effect? {
+fn Cluster.handle_request(edit self, from: Unit, wanted: Epoch, now: Time) -> Effect? {
   before = @witness.term.epoch
   is_holder = @witness.consider(from, wanted, now)
   epoch = @witness.term.epoch
   @network.send(
-    if is_holder { :vote(from, epoch, @witness.record) } else { :denial(from, epoch) },
+    if is_holder { :vote(from, epoch, @witness.record) } else { :denial(from.id, epoch) },
     now,
   )
-  if epoch > before { :granted(from, epoch) } else { none }
+  if epoch > before { :granted(from.id, epoch) } else { none }
 }
 
 fn Cluster.handle_renewal(

@@ -48,7 +48,7 @@ test "when both ask at once, just one gets the epoch" (seed: Int) {
   cluster.tick_controller(:primary, warm, 5s)
   cluster.tick_controller(:standby, warm, 5s)
   effects = cluster.settle(5s)
-  winner = cluster.witness.term.holder else panic("nobody got a vote")
+  winner = cluster.witness.term.holder?.id else panic("nobody got a vote")
   expect effects == [:granted(winner, 1), :took_command(winner, 1, starting_target)]
 }
 

@@ -1,7 +1,7 @@
 // A temperature controller. The primary and the standby follow the same rules, except that the
 // primary asks for the very first epoch without waiting.
 import ./protocol {
-  ControllerId, Epoch, Message, Order, Position, Stamp, Target, Time, ValveId, beat_interval,
+  ControllerId, Epoch, Message, Order, Position, Stamp, Target, Time, Unit, ValveId, beat_interval,
   silence_limit, starting_target,
 }
 import ./thermostat { Celsius }
@@ -25,6 +25,7 @@ pub type Role = watching(Watch) | commanding(Command)
 
 pub type Controller {
   pub readonly id: ControllerId,
+  pub readonly number: Size = 0,  // tells it from other units that have had its name
   // A controller keeps just two things on disk: the newest epoch that it knows of, which is its own
   // while it's in command, and the newest target that it has had from the brewer's panel.
   pub readonly epoch: Epoch,
@@ -32,7 +33,9 @@ pub type Controller {
   pub readonly role: Role,
 }
   claim if @role is :watching(watch) { watch.last_heartbeat.epoch <= @epoch }
-  claim every method { @id == old @id and @epoch >= old @epoch }
+  claim every method {
+    @id == old @id and @number == old @number and @epoch >= old @epoch
+  }
   claim every method except [save_target] { @saved_target == old @saved_target }
 
   // While it keeps an epoch, only a confirmation changes what it steers to.
@@ -44,13 +47,14 @@ pub type Controller {
   claim every method except [restart, receive_heartbeat] { @keeps_wait(old self) }
 
 pub fn Controller.new(id: ControllerId) -> Controller {
-  claim result.id == id and result.epoch == 0 and not result.is_in_command()
+  claim result.unit() == Unit { id } and result.epoch == 0 and not result.is_in_command()
   claim result.saved_target == starting_target
 
   asks_from = if id == :primary { 0s } else { silence_limit }
   Controller { id, epoch: 0, role: :watching(Watch { asks_from }) }
 }
 
+pub fn Controller.unit(self) -> Unit { Unit { id: @id, number: @number } }
 pub fn Controller.is_in_command(self) -> Bool { @role is :commanding(_) }
 
 pub fn Controller.steered_target(self) -> Target? {
@@ -99,7 +103,7 @@ pub fn Controller.tick(edit self, temperature: Celsius, now: Time) -> List<Messa
   claim every message: Message { result.has(message) == @owes(message, now) }
 
   match edit @role {
-    :watching(watch) => if now >= watch.asks_from { [:request(@id, @epoch + 1)] } else { [] }
+    :watching(watch) => if now >= watch.asks_from { [:request(@unit(), @epoch + 1)] } else { [] }
     :commanding(command) => {
       command.beat += 1
       command.position =
@@ -127,7 +131,7 @@ pub spec fn Controller.owes(self, message: Message, now: Time) -> Bool {
   match @role {
     :watching(watch) => now >= watch.asks_from
       and message is :request(from, wanted)
-      and from == @id
+      and from == @unit()
       and wanted == @epoch + 1
     :commanding(command) => @may_send(message) and match message {
       :order(order) => order.position == command.position and order.target == command.target
@@ -141,7 +145,7 @@ pub spec fn Controller.owes(self, message: Message, now: Time) -> Bool {
 // Only a controller in command gives orders, and they carry its name, its epoch and its beat.
 pub spec fn Controller.may_send(self, message: Message) -> Bool {
   match message {
-    :request(from, _) => from == @id
+    :request(from, _) => from == @unit()
     :order(Order { from, stamp, .. }) | :heartbeat(from, stamp) =>
       from == @id and @latest_stamp() == stamp
     :renewal(from, stamp, proposed) =>
@@ -188,15 +192,20 @@ fn Command.messages(self, from: ControllerId, epoch: Epoch, saved: Target) -> Li
   messages
 }
 
-// This is the only way into command.
-pub fn Controller.receive_vote(edit self, epoch: Epoch, record: Target) {
-  claim if epoch > old @epoch {
+// This is the only way into command. Another unit's vote is just news of an epoch, since that unit
+// may already have given orders in it.
+pub fn Controller.receive_vote(edit self, to: Unit, epoch: Epoch, record: Target, now: Time) {
+  claim if to != @unit() {
+    @has_learned(old self, epoch)
+  } else if epoch > old @epoch {
     @epoch == epoch and @role == :commanding(Command { target: record })
   } else {
     self == old self
   }
 
-  if epoch > @epoch {
+  if to != @unit() {
+    @learn_epoch(epoch, now)
+  } else if epoch > @epoch {
     @epoch = epoch
     @role = :commanding(Command { target: record })
   }

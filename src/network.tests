@@ -1,10 +1,12 @@
-import ./protocol { starting_target }
+import ./protocol { Unit, starting_target }
+
+const primary_unit = Unit { id: :primary }
 
 // Sends votes for the epochs from 0 to 999, a second apart.
 fn after_1000_votes(conditions: Conditions, seed: Int = 1) -> Network {
   var network = Network.new(conditions, random.new(seed))
   for epoch in 0..1000 {
-    network.send(:vote(:primary, epoch, starting_target), 1s * epoch)
+    network.send(:vote(primary_unit, epoch, starting_target), 1s * epoch)
   }
 
   network
@@ -58,12 +60,12 @@ fn Network.carries(edit self, message: Message) -> Bool {
 test "a cut stops one link in both directions, until it's mended" {
   var network = Network.new(Conditions {}, random.new(1))
   network.cut(:controller(:primary), :witness)
-  expect not network.carries(:request(:primary, 1))
-    and not network.carries(:vote(:primary, 1, starting_target))
-  expect network.carries(:request(:standby, 1))
+  expect not network.carries(:request(primary_unit, 1))
+    and not network.carries(:vote(primary_unit, 1, starting_target))
+  expect network.carries(:request(Unit { id: :standby }, 1))
   network.mend(:witness, :controller(:primary))
-  expect network.carries(:request(:primary, 1))
-    and network.carries(:vote(:primary, 1, starting_target))
+  expect network.carries(:request(primary_unit, 1))
+    and network.carries(:vote(primary_unit, 1, starting_target))
 }
 
 // From now on nothing is lost or delayed, but what's in flight stays there. Returns when the last

@@ -3,6 +3,10 @@
 // These are the controllers' names. Either of them may be in command.
 pub type ControllerId = primary | standby
 
+// One piece of hardware that has gone by a controller's name. Its number is built in, and isn't on
+// its disk. The first under each name is 0.
+pub data Unit { id: ControllerId, number: Size = 0 }
+
 // The tank has two cooling jackets, with a valve for each.
 pub type ValveId = upper | lower
 
@@ -46,9 +50,10 @@ pub fn Target.is_newer_than(self, other: Target) -> Bool { @serial > other.seria
 pub data Order { from: ControllerId, to: ValveId, stamp: Stamp, position: Position, target: Target }
 
 pub type Message =
-  // A controller asks the witness for an epoch, and gets a vote or a denial.
-  | request(from: ControllerId, wanted: Epoch)
-  | vote(to: ControllerId, epoch: Epoch, record: Target)
+  // A controller asks the witness for an epoch, and gets a vote or a denial. The network only reads
+  // the name, so a vote may reach another unit than the one that it's for.
+  | request(from: Unit, wanted: Epoch)
+  | vote(to: Unit, epoch: Epoch, record: Target)
   | denial(to: ControllerId, newest: Epoch)
   // The controller in command tells its partner, and the witness, that it's still at work.
   | heartbeat(from: ControllerId, stamp: Stamp)
@@ -84,8 +89,10 @@ pub fn ControllerId.partner(self) -> ControllerId {
 // Returns the sender and the recipient.
 pub fn Message.route(self) -> (Node, Node) {
   match self {
-    :request(from, _) | :renewal(from, _, _) => (:controller(from), :witness)
-    :vote(to, _, _) | :denial(to, _) | :confirmation(to, _, _) => (:witness, :controller(to))
+    :request(from, _) => (:controller(from.id), :witness)
+    :vote(to, _, _) => (:witness, :controller(to.id))
+    :renewal(from, _, _) => (:controller(from), :witness)
+    :denial(to, _) | :confirmation(to, _, _) => (:witness, :controller(to))
     :heartbeat(from, _) => (:controller(from), :controller(from.partner()))
     :order(order) => (:controller(order.from), :valve(order.to))
     :receipt(from, to, _) => (:valve(from), :controller(to))

@@ -1,6 +1,6 @@
 import ./cluster { Effect }
 import ./network { Percent }
-import ./protocol { Epoch, Target, ValveId, starting_target }
+import ./protocol { Epoch, Target, Unit, ValveId, starting_target }
 import ./takeover
 
 const primary: Node = :controller(:primary)
@@ -188,7 +188,7 @@ test "a run repeats exactly, and another seed gives another run" {
 fn Trace.expect_safe(self) {
   expect @events.map(((at, _)) => at).is_sorted()
 
-  var voted = Map<Epoch, ControllerId>(), newest_seen = Map<ValveId, Epoch>(), last_granted = 0
+  var voted = Map<Epoch, Unit>(), newest_seen = Map<ValveId, Epoch>(), last_granted = 0
   for (_, event) in @events {
     :delivery(Delivery { message, effect }) = event else continue
     if effect is some(:granted(_, epoch)) {
@@ -197,9 +197,9 @@ fn Trace.expect_safe(self) {
     }
 
     if message is :vote(to, epoch, _) { expect voted.get_or_insert(epoch, to) == to }
-    if effect is some(:took_command(id, epoch, _)) { expect voted.get(epoch) == id }
+    if effect is some(:took_command(id, epoch, _)) { expect voted.get(epoch)?.id == id }
     if message is :order(order) {
-      expect voted.get(order.stamp.epoch) == order.from
+      expect voted.get(order.stamp.epoch)?.id == order.from
       edit seen = newest_seen.get_or_insert(order.to, 0)
       expect (effect == :judged(order, :refused)) == (order.stamp.epoch < seen)
       seen = max(seen, order.stamp.epoch)
@@ -547,7 +547,7 @@ test "a commander that's in touch steers to its saved target within 3 seconds" (
   var trace = Trace { events: [] }
   world.run_until(start, edit trace)
   term = copy world.cluster.witness.term
-  id = term.holder else return
+  id = term.holder?.id else return
   commander = world.cluster.controller(id)
   if not commander.is_in_command() or commander.epoch != term.epoch { return }
   for node in [Node.witness, :valve(reached)] {

@@ -1,9 +1,9 @@
 // The witness decides which controller is in command, by granting epochs. It also records the
 // target, so that each new commander carries on with it.
-import ./protocol { ControllerId, Epoch, Stamp, Target, Time, silence_limit, starting_target }
+import ./protocol { Epoch, Stamp, Target, Time, Unit, silence_limit, starting_target }
 
-// The newest epoch and the controller that it went to.
-pub data Term { epoch: Epoch = 0, holder: ControllerId? = none }
+// The newest epoch and the unit that it went to.
+pub data Term { epoch: Epoch = 0, holder: Unit? = none }
 
 pub type Witness {
   // The term and the record are all that it keeps on disk.
@@ -29,7 +29,9 @@ pub fn Witness.restart(edit self, now: Time) {
 
 // Grants the epoch if it's new and the last one's holder has gone silent. Returns whether the
 // candidate holds the newest epoch, so a candidate whose vote was lost can simply ask again.
-pub fn Witness.consider(edit self, candidate: ControllerId, wanted: Epoch, now: Time) -> Bool {
+// Another unit with the holder's name doesn't hold it, since it can't know which beats have been
+// used.
+pub fn Witness.consider(edit self, candidate: Unit, wanted: Epoch, now: Time) -> Bool {
   claim if wanted > old @term.epoch and now >= old @protected_until {
     @term == Term { epoch: wanted, holder: candidate } and @protected_until == now + silence_limit
   } else {

@@ -160,12 +160,13 @@ spec fn will_refuse(cluster: Cluster, id: ControllerId, to: ValveId) -> Bool {
 spec fn is_being_answered(cluster: Cluster, before: Cluster, id: ControllerId, now: Time) -> Bool {
   known = before.controller(id).epoch
   newest = cluster.witness.term.epoch
-  is_holder = cluster.witness.term.holder == id
+  unit = before.controller(id).unit()
+  is_holder = cluster.witness.term.holder == unit
   is_answer_coming = cluster.controller(id).epoch < newest
     and cluster.network.is_in_flight(
-      if is_holder { :vote(id, newest, cluster.witness.record) } else { :denial(id, newest) }
+      if is_holder { :vote(unit, newest, cluster.witness.record) } else { :denial(id, newest) }
     )
-  is_asking = known < Int.max_value() and cluster.network.is_in_flight(:request(id, known + 1))
+  is_asking = known < Int.max_value() and cluster.network.is_in_flight(:request(unit, known + 1))
   has_caught_up = known < newest and is_up_to_date(cluster, id)
 
   (if cluster.controller(id).is_in_command() {
@@ -180,8 +181,8 @@ spec fn is_being_answered(cluster: Cluster, before: Cluster, id: ControllerId, n
     and every message: Message {
       if cluster.network.is_in_flight(message) {
         match message {
-          :request(from, wanted) => from == id and wanted == known + 1
-          :vote(to, epoch, _) => to == id and (epoch <= known or (epoch == newest and is_holder))
+          :request(from, wanted) => from == unit and wanted == known + 1
+          :vote(to, epoch, _) => to == unit and (epoch <= known or (epoch == newest and is_holder))
           :denial(to, epoch) => to == id and (epoch <= known or (epoch == newest and not is_holder))
           else => false
         }
