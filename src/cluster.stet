@@ -1,5 +1,5 @@
 // The five nodes and the network between them. The claims here hold after any sequence of beats,
-// deliveries, crashes and cuts, at any times.
+// deliveries, crashes, swaps and cuts, at any times.
 //
 // A node handles a message in one step, as if it wrote its disk and only then replied. A crash
 // between the two is the same as a lost reply and then a crash.
@@ -112,8 +112,8 @@ pub type Cluster {
     }
   }
 
-  // Only the brewer's panel gives a target, or changes the one that a controller has saved.
-  claim every pub method except [give_target] {
+  // Only the brewer's panel gives a target, or changes the one that a unit has saved.
+  claim every pub method except [give_target, replace] {
     @setpoints == old @setpoints and every id: ControllerId {
       @controller(id).saved_target == (old self).controller(id).saved_target
     }
@@ -160,7 +160,7 @@ pub type Cluster {
   }
 
   // A node that's down stays as its crash left it, and sends nothing.
-  claim every pub method except [crash, restart] {
+  claim every pub method except [crash, restart, replace] {
     every node: Node {
       if (old self).is_running(node) { @is_running(node) } else { @has_left_alone(old self, node) }
     }
@@ -171,7 +171,7 @@ pub type Cluster {
   }
 
   // A commander that stays up only gives up its epoch once the witness has granted a newer one.
-  claim every pub method except [crash, restart] {
+  claim every pub method except [crash, restart, replace] {
     every id: ControllerId {
       before = (old self).controller(id)
       if before.is_in_command() and before.epoch == old @witness.term.epoch {
@@ -180,8 +180,9 @@ pub type Cluster {
     }
   }
 
-  // Only a message or its own restart can put off a node's wait. `deliver` says which messages do.
-  claim every pub method except [crash, restart, deliver] {
+  // Only a message, or its own restart or swap, can put off a node's wait. `deliver` says which
+  // messages do.
+  claim every pub method except [crash, restart, replace, deliver] {
     @witness == old @witness
       and every id: ControllerId { @controller(id).keeps_wait((old self).controller(id)) }
   }
@@ -552,6 +553,25 @@ pub spec fn Cluster.has_only_its_disk(self, before: Cluster, node: Node, now: Ti
       and @witness.protected_until == now + silence_limit
     :valve(id) => @valve(id).newest == before.valve(id).newest and @valve(id).position == :shut
   }
+}
+
+// Swaps the controller for a spare, whether it was down or running.
+pub fn Cluster.replace(edit self, id: ControllerId, now: Time) {
+  claim @has_new_spare(old self, id, now) and @setpoints == old @setpoints
+  claim @has_changed_only(old self, :controller(id)) and identical(@network, old @network)
+
+  @down.swap_remove(:controller(id))
+  @controllers[Int(id)] = @controller(id).spare(now)
+}
+
+// Another unit is running under the name. Its disk is blank, and it has begun a full wait.
+pub spec fn Cluster.has_new_spare(self, before: Cluster, id: ControllerId, now: Time) -> Bool {
+  spare = @controller(id)
+  @is_running(:controller(id))
+    and spare.number > before.controller(id).number
+    and spare.epoch == 0
+    and spare.saved_target == starting_target
+    and spare.role == :watching(Watch { asks_from: now + silence_limit })
 }
 
 pub spec fn Cluster.has_left_alone(self, before: Cluster, node: Node) -> Bool {

@@ -127,4 +127,64 @@ test "a target is missed just when both controllers are down" {
   expect cluster.controllers.map(controller => controller.saved_target.serial).sorted() == [0, 1]
 }
 
+test "a swap changes no other node and no link, and sends nothing" {
+  var cluster = cooling_cluster()
+  id = each(ControllerId.all)
+  expect cluster.give_target(12.5)
+  cluster.cut(:controller(id), :valve(:upper))
+  cluster.tick(warm, 2s)
+  if each(false, true) { cluster.crash(:controller(id), 2s) }
+
+  before = copy cluster
+  cluster.replace(id, 2s)
+  expect cluster.controller(id.partner()) == before.controller(id.partner())
+  expect cluster.witness == before.witness and cluster.valves == before.valves
+  expect network.is_unchanged(cluster.network, before.network)
+
+  spare = cluster.controller(id)
+  expect cluster.is_running(:controller(id)) and not spare.is_in_command()
+  expect spare.epoch == 0 and spare.saved_target == starting_target
+}
+
+test "a spare is denied the old unit's epoch, and the valves obey it in the next" {
+  var cluster = cooling_cluster()
+  for _ in 0..each(1, 2) { cluster.replace(:primary, 2s) }
+  expect cluster.beat(:primary, cold, 6999ms) == [] and cluster.controller(:primary).epoch == 0
+  expect cluster.beat(:primary, cold, 7s) == [] and cluster.controller(:primary).epoch == 1
+  expect cluster.beat(:primary, cold, 8s)
+    == [:granted(:primary, 2), :took_command(:primary, 2, starting_target)]
+  _ = cluster.beat(:primary, cold, 9s)
+  expect cluster.valves.all(valve => valve.position == :shut)
+}
+
+test "a late copy of the old unit's vote doesn't put a spare in command" {
+  var cluster = cooling_cluster()
+  cluster.network.send(:vote(cluster.controller(:primary).unit(), 1, starting_target), 2s)
+  cluster.replace(:primary, 2s)
+  expect cluster.settle(2s) == [] and cluster.controller(:primary).epoch == 1
+}
+
+test "the old unit's late request can win an epoch, which its spare doesn't get" {
+  var cluster = cooling_cluster()
+  cluster.crash(:controller(:primary), 2s)
+  cluster.tick_controller(:standby, cold, 1m)
+  cluster.replace(:standby, 1m)
+  expect cluster.settle(1m) == [:granted(:standby, 2)]
+  expect cluster.beat(:standby, cold, 65s)
+    == [:granted(:standby, 3), :took_command(:standby, 3, starting_target)]
+}
+
+test "a target goes with the old unit, unless its renewal is already on its way" {
+  var cluster = cooling_cluster()
+  expect cluster.give_target(12.5)
+  is_on_its_way = each(false, true)
+  if is_on_its_way { cluster.tick_controller(:primary, cold, 2s) }
+  cluster.replace(:primary, 2s)
+  _ = cluster.settle(2s)
+  for second in 7..=10 { _ = cluster.beat(:primary, cold, 1s * second) }
+
+  kept = if is_on_its_way { cold_spell } else { starting_target }
+  expect cluster.witness.record == kept and cluster.controller(:primary).steered_target() == kept
+}
+
 pub fn calm_network(edit cluster: Cluster) -> Time? { network.calm(edit cluster.network) }

@@ -74,6 +74,11 @@ pub fn Controller.restart(edit self, now: Time) {
   @role = watching_from(now)
 }
 
+// The next unit to have its name. That gets nothing from its disk, and begins with a full wait.
+pub fn Controller.spare(self, now: Time) -> Controller {
+  Controller { id: @id, number: @number + 1, epoch: 0, role: watching_from(now) }
+}
+
 // Runs once every beat, and returns the messages to send.
 pub fn Controller.tick(edit self, temperature: Celsius, now: Time) -> List<Message> {
   // The passing of time never puts it in command.

@@ -74,3 +74,10 @@ pub fn calm(edit network: Network) -> Time? {
   network.conditions = Conditions { repeat: network.conditions.repeat }
   network.in_flight.unordered().map(packet => packet.arrives).max()
 }
+
+// It has the same cuts and the same messages in flight, and has counted no more.
+pub fn is_unchanged(network: Network, before: Network) -> Bool {
+  network.cut_links == before.cut_links
+    and network.in_flight.unordered() == before.in_flight.unordered()
+    and network.traffic == before.traffic
+}
