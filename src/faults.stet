@@ -6,6 +6,7 @@ import ./protocol { ControllerId, Degrees, Node, Setpoint, Time }
 pub type Fault =
   | crash(Node)
   | restart(Node)
+  | replace(ControllerId)  // swaps it for a spare
   | cut(Node, Node)
   | mend(Node, Node)
   | isolate(Node)  // cuts all of its links
@@ -20,6 +21,7 @@ pub Fault is Shown {
     match self {
       :crash(node) => "crash {node.label()}"
       :restart(node) => "restart {node.label()}"
+      :replace(id) => "replace {id.name}"
       :cut(a, b) => "cut {a.label()} {b.label()}"
       :mend(a, b) => "mend {a.label()} {b.label()}"
       :isolate(node) => "isolate {node.label()}"
@@ -62,7 +64,7 @@ fn random_trouble(edit rng: random.Rng) -> (Fault, Fault) {
 
 fn pick<T: Copy>(edit rng: random.Rng, choices: [T]) -> T { choices[rng.below(choices.size)] }
 
-pub type Mistake = no_time | unknown_node(Text) | same_node | unknown_action | bad_target
+pub type Mistake = no_time | unknown_node(Text) | same_node | no_spare | unknown_action | bad_target
 
 pub Mistake is Shown {
   fn text(self) -> Text {
@@ -71,9 +73,11 @@ pub Mistake is Shown {
       :unknown_node(name) =>
         "{name} isn't one of {protocol.nodes.map(node => node.label()).join(", ")}"
       :same_node => "a link needs two different nodes"
+      :no_spare => "only a controller can be replaced, since the others have no spares"
       :unknown_action =>
         "the time must be followed by crash, restart, isolate or rejoin and a node, "
-          + "or by cut or mend and two nodes, or by target and a temperature"
+          + "or by replace and a controller, or by cut or mend and two nodes, "
+          + "or by target and a temperature"
       :bad_target => "a target must be a number from 10 to 21, in digits with at most one decimal"
     }
   }
@@ -106,6 +110,10 @@ fn parse_fault(words: [Str]) -> Fault {
   match words {
     ["crash", name] => :crash(parse_node(name))
     ["restart", name] => :restart(parse_node(name))
+    ["replace", name] => {
+      :controller(id) = parse_node(name) else fail Mistake.no_spare
+      :replace(id)
+    }
     ["isolate", name] => :isolate(parse_node(name))
     ["rejoin", name] => :rejoin(parse_node(name))
     ["cut" | "mend", a, b] if a == b => fail Mistake.same_node

@@ -8,6 +8,11 @@ expect parse(each("", "crash primary", "5 crash primary", "-5s crash primary")) 
 expect parse("5s crash brewer") fails :unknown_node("brewer")
 expect parse("5s cut witness witness") fails :same_node
 
+expect parse("3m replace standby") == Scheduled { at: 3m, action: :fault(:replace(:standby)) }
+expect parse("5s replace {each("witness", "upper-valve", "lower-valve")}") fails :no_spare
+expect parse("5s replace brewer") fails :unknown_node("brewer")
+expect parse(each("5s replace", "5s replace primary standby")) fails :unknown_action
+
 expect parse(
   each("5s", "5s crash", "5s cut witness", "5s crash primary standby", "5s kick primary")
 ) fails :unknown_action

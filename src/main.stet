@@ -19,6 +19,10 @@ type Interval = Duration
 // restart, isolate and rejoin for a node, and cut and mend for the link between two. The nodes are
 // primary, standby, witness, upper-valve and lower-valve.
 //
+// The fault '3m replace primary' swaps a controller, running or down, for a spare with a blank
+// disk. The spare has the old unit's name and links, and listens for 5 s before it asks for an
+// epoch. Only a controller can be replaced, and --chaos never does it.
+//
 // A target goes among the faults, as in '1m target 12.5'. It's the temperature to hold from then
 // on, from 10 to 21 °C with at most one decimal, and takes effect once the witness has recorded it.
 // Runs start at 18.0 °C.

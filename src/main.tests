@@ -139,6 +139,20 @@ test "a wrong target is refused like a bad fault" with scenarios {
   })
 }
 
+test "only a controller can be replaced, and --help says how" with scenarios {
+  reason = "only a controller can be replaced, since the others have no spares"
+  with_tool(() => {
+    for line in ["'1m replace witness'", "'1m replace lower-valve'"] {
+      expect run_command(line) == usage_error("{line}: {reason}")
+    }
+
+    late = "'11m replace primary'"
+    expect run_command(late)
+      == usage_error("{late}: the run ends before then, so give a longer --duration")
+    expect run_command("--help").stdout.contains("'3m replace primary'")
+  })
+}
+
 // The lines of a run that tell of targets, without their times.
 fn target_lines(arguments: Str) -> List<Text> {
   output = run_command("{calm} {arguments}").stdout

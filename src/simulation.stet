@@ -103,11 +103,16 @@ fn apply(edit cluster: Cluster, fault: Fault, now: Time) {
     :crash(node) =>
       not cluster.is_running(node) and cluster.has_only_its_disk(old cluster, node, now)
     :restart(node) => cluster.is_running(node) and cluster.has_only_its_disk(old cluster, node, now)
+    :replace(id) => cluster.has_new_spare(old cluster, id, now)
     else => every node: Node { cluster.has_left_alone(old cluster, node) }
   }
 
-  // A crash or a restart befalls just the node that it names.
+  // A crash, a restart or a swap befalls just the node that it names.
   claim if fault is :crash(node) | :restart(node) { cluster.has_changed_only(old cluster, node) }
+  claim if fault is :replace(id) {
+    cluster.has_changed_only(old cluster, :controller(id))
+      and identical(cluster.network, old cluster.network)
+  }
 
   claim every from: Node {
     every to: Node {
@@ -119,6 +124,7 @@ fn apply(edit cluster: Cluster, fault: Fault, now: Time) {
   match fault {
     :crash(node) => cluster.crash(node, now)
     :restart(node) => cluster.restart(node, now)
+    :replace(id) => cluster.replace(id, now)
     :cut(a, b) => cluster.cut(a, b)
     :mend(a, b) => cluster.mend(a, b)
     :isolate(node) => for other in protocol.nodes { cluster.cut(node, other) }
@@ -129,7 +135,7 @@ fn apply(edit cluster: Cluster, fault: Fault, now: Time) {
 // Whether a link is cut after the fault.
 spec fn leaves_cut(fault: Fault, from: Node, to: Node, was_cut: Bool) -> Bool {
   match fault {
-    :crash(_) | :restart(_) => was_cut
+    :crash(_) | :restart(_) | :replace(_) => was_cut
     :cut(a, b) => was_cut or (from, to) == (a, b) or (from, to) == (b, a)
     :mend(a, b) => was_cut and (from, to) != (a, b) and (from, to) != (b, a)
     :isolate(node) => was_cut or from == node or to == node

@@ -261,9 +261,12 @@ fn Trace.both_valves_obey(self, from: ControllerId, since: Time) -> Bool {
 fn killing(victim: ControllerId, at: Time, schedule: [Scheduled]) -> List<Scheduled> {
   var ending = List<Fault>()
   for node in protocol.nodes {
-    last = schedule.last_where(
-      step => step.action == :fault(:crash(node)) or step.action == :fault(:restart(node))
-    )
+    last = schedule.last_where(step => match step.action {
+      :fault(:crash(other) | :restart(other)) => other == node
+      :fault(:replace(id)) => node == :controller(id)
+      else => false
+    })
+
     if last?.action == :fault(:crash(node)) { ending.push(:restart(node)) }
     ending.push(:rejoin(node))
   }
