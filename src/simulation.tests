@@ -500,6 +500,7 @@ test "no faults and no network can undo a target, or make one up" (
   trace = trace_of(Plan { seed, duration: end_of(schedule) + 1m, conditions, faults: schedule })
   trace.expect_safe()
   trace.expect_targets_kept()
+  trace.expect_spares_start_afresh()
 }
 
 test "targets hold through chaos, though late messages bring old ones back to a controller" {
@@ -599,4 +600,101 @@ test "a takeover keeps any target, and the beer settles there without overheatin
   expect trace.since(dies + 1m)
     .readings()
     .all(reading => (reading.temperature - F64(wanted)).abs() <= 0.4)
+}
+
+// When a unit was fitted: how many targets had been given, and the newest epoch.
+data Fitted { targets: Int = 0, epoch: Epoch = 0 }
+
+// Checks that no spare commands an epoch from before its time, or offers a target from then,
+// without looking inside any node.
+fn Trace.expect_spares_start_afresh(self) {
+  var so_far = Fitted {}, fitted = [Fitted {}; 2], commanders = Map<Epoch, Fitted>()
+  for (_, event) in @events {
+    if event is :target(_, _) { so_far.targets += 1 }
+    if event is :fault(:replace(id)) { fitted[Int(id)] = so_far }
+    :delivery(Delivery { message, effect }) = event else continue
+    if effect is some(:granted(_, epoch)) { so_far.epoch = epoch }
+    if effect is some(:took_command(id, epoch, _)) {
+      expect epoch > fitted[Int(id)].epoch and not commanders.has(epoch)
+      commanders[epoch] = fitted[Int(id)]
+    }
+
+    // A late renewal may be from an earlier unit, which its epoch tells.
+    if message is :renewal(_, stamp, some(target)) {
+      expect commanders.get(stamp.epoch) is some(sender) and target.serial > sender.targets
+    }
+  }
+}
+
+test "the rules hold through many swaps, though late messages are meant for the old units" {
+  slow = Conditions { loss: 10, repeat: 50, delay: 60, max_delay: 40s }
+  changes =
+    List.filled_by(100, i => Scheduled { at: 6s * i, action: :target(Setpoint.units(100 + i)) })
+
+  var stray_votes = 0, spares_in_command = 0, spares_offers = 0
+  for seed in 1..=40 {
+    var rng = random.new(seed)
+    swaps = List.filled_by(30, _ => Scheduled {
+      at: 1ms * rng.below(600_000),
+      action: :fault(:replace(ControllerId.all[rng.below(2)])),
+    })
+
+    schedule = changes + swaps + faults.chaos(seed, 10m)
+    trace = trace_of(Plan { seed, duration: 10m, conditions: slow, faults: schedule })
+    trace.expect_safe()
+    trace.expect_targets_kept()
+    trace.expect_spares_start_afresh()
+
+    var numbers = [0, 0]
+    for (_, event) in trace.events {
+      if event is :fault(:replace(id)) { numbers[Int(id)] += 1 }
+      :delivery(Delivery { message, effect }) = event else continue
+      if message is :vote(to, _, _) and to.number < numbers[Int(to.id)] { stray_votes += 1 }
+      if effect is some(:took_command(id, _, _)) and numbers[Int(id)] > 0 { spares_in_command += 1 }
+      if message is :renewal(_, _, some(_)) and numbers.all(number => number > 0) {
+        spares_offers += 1
+      }
+    }
+  }
+
+  // Each of these has to happen, or the runs would show little.
+  expect stray_votes >= 40 and spares_in_command >= 40 and spares_offers >= 40
+}
+
+// If the spare resumed epoch 1, the valves would ignore it for as long as the old unit had run.
+test "a spare for a lone commander takes over in a new epoch, and the beer stays cool" {
+  schedule = [
+    Scheduled { at: 1m, action: :fault(:crash(standby)) },
+    Scheduled { at: 20m, action: :fault(:replace(:primary)) },
+  ]
+  trace = trace_of(Plan { seed: each(1..=5), duration: 30m, faults: schedule })
+  expect trace.terms() == [(:primary, 1), (:primary, 2)] and trace.grant_seconds() == [0, 1206]
+  trace.expect_takeover(:primary, dies: 20m, settled: 20m + 8s)
+}
+
+test "when a commander is swapped, its partner takes over" {
+  trace = ten_minutes_with([(1m + 250ms * each(0..4), :replace(:primary))])
+  expect trace.terms() == [(:primary, 1), (:standby, 2)] and trace.holds_temperature()
+}
+
+test "when both are swapped at once, just one takes over, at the recorded target" (seed: Int) {
+  swaps = ControllerId.all.map(id => Scheduled { at: 1m, action: :fault(:replace(id)) })
+  schedule = swaps + [Scheduled { at: 30s, action: :target(16.0) }]
+  trace = trace_of(Plan {
+    seed,
+    duration: 3m,
+    conditions: Conditions { repeat: 50 },
+    faults: schedule,
+  }).since(1m)
+
+  [(_, id, target)] = trace.steerings() else panic("one should take command")
+  expect trace.terms() == [(id, 2)] and target.setpoint == 16.0
+  expect trace.until(70s).both_valves_obey(id, since: 1m)
+}
+
+test "a spare listens for 5 seconds from the moment it's fitted, even as the first primary" {
+  (fitted, granted) = each((0s, 5), (1ms, 6))
+  trace =
+    ten_minutes_with([(0s, :crash(standby)), (0s, :crash(primary)), (fitted, :replace(:primary))])
+  expect trace.terms() == [(:primary, 1)] and trace.grant_seconds() == [granted]
 }

@@ -27,6 +27,12 @@ for i in $(seq 0 719); do set -- "$@" "${i}h target $((10 + i % 11)).$((i % 10))
 expect_text targets '720 given'
 expect_text targets 'never overheated'
 
+# The same again, with a swap every hour too. Each controller has 360 spares.
+for i in $(seq 0 2 719); do set -- "$@" "${i}h30m replace primary" "$((i + 1))h30m replace standby"; done
+"$PROGRAM" --chaos --duration 30d --every 1d "$@" > spares
+expect_text spares '719:30:00.000  !! replace standby'
+expect_text spares 'never overheated'
+
 # Output that can't be written is an error of its own.
 if [ -w /dev/full ]; then
   code=0
