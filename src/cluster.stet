@@ -14,6 +14,12 @@ import ./thermostat { Celsius }
 import ./valve { Valve, Verdict }
 import ./witness { Term, Witness }
 
+// How things stood when a unit was fitted.
+pub data Fitting {
+  epoch: Epoch = 0,       // the newest that the witness had granted
+  next_serial: Size = 1,  // that of the next target that the brewer would give
+}
+
 pub type Cluster {
   pub readonly controllers: [Controller; 2],
   pub readonly witness: Witness,
@@ -21,6 +27,8 @@ pub type Cluster {
   pub readonly network: Network,
   // What the brewer has asked for, by serial number. The first is the starting target's.
   pub readonly setpoints: List<Setpoint> = [starting_target.setpoint],
+  // One for each controller's present unit. Only the proofs keep this.
+  pub readonly fittings: ProofOnly<[Fitting; 2]> = proof_only([Fitting {}; 2]),
   down: Set<Node> = Set(),
 }
   claim @controllers[0].id == :primary and @controllers[1].id == :standby
@@ -65,7 +73,51 @@ pub type Cluster {
   }
 
   claim every message in @network.history {
-    if message is :order(order) { @controllers[Int(order.from)].has_reached(order.stamp) }
+    if message is :order(order) and order.stamp.epoch > @fittings[Int(order.from)].epoch {
+      @controllers[Int(order.from)].has_reached(order.stamp)
+    }
+  }
+
+  // A spare doesn't know which beats were used, so it never commands an epoch from before its time.
+  claim every controller in @controllers {
+    if controller.is_in_command() { controller.epoch > @fittings[Int(controller.id)].epoch }
+  }
+
+  // That's so because nothing names a unit before it's fitted.
+  claim every fitting in @fittings {
+    fitting.epoch <= @witness.term.epoch and fitting.next_serial <= @setpoints.size
+  }
+
+  claim every message in @network.history {
+    match message {
+      :request(from, _) => from.number <= @controllers[Int(from.id)].number
+      :vote(to, epoch, _) => is_in_its_time(to, epoch, @controllers, @fittings)
+      else => true
+    }
+  }
+
+  claim if @witness.term.holder is some(holder) {
+    is_in_its_time(holder, @witness.term.epoch, @controllers, @fittings)
+  }
+
+  // A spare only ever saves, or offers the witness, a target that was given after it was fitted.
+  claim every controller in @controllers {
+    controller.saved_target == starting_target
+      or controller.saved_target.serial >= @fittings[Int(controller.id)].next_serial
+  }
+
+  claim every pub method {
+    every message in @network.sent_since(old @network) {
+      if message is :renewal(from, _, some(target)) {
+        target.serial >= @fittings[Int(from)].next_serial
+      }
+    }
+  }
+
+  // Only a swap fits a unit.
+  claim every pub method except [replace] {
+    @fittings == old @fittings
+      and every id: ControllerId { @controller(id).unit() == (old self).controller(id).unit() }
   }
 
   // Every target that a node holds, or that was ever sent, is the starting one or the brewer's.
@@ -103,11 +155,11 @@ pub type Cluster {
     if message is :order(order) { @controllers[Int(order.from)].has_kept_up_with(order) }
   }
 
-  // A confirmation never comes from a later epoch than its recipient's.
+  // A confirmation never comes from a later epoch than its recipient commands, or next will.
   claim every message in @network.history {
     match message {
       :renewal(id, Stamp { epoch, .. }, _) | :confirmation(id, epoch, _) =>
-        epoch <= @controllers[Int(id)].epoch
+        epoch <= max(@controllers[Int(id)].epoch, @fittings[Int(id)].epoch)
       else => true
     }
   }
@@ -195,6 +247,18 @@ spec fn has_vote(history: [Message], id: ControllerId, epoch: Epoch) -> Bool {
 
 spec fn is_double_vote(a: Message, b: Message) -> Bool {
   a is :vote(one, first, _) and b is :vote(other, second, _) and first == second and one != other
+}
+
+// The unit is an earlier one, or it's the present one and the epoch was granted since it was
+// fitted.
+spec fn is_in_its_time(
+  unit: Unit,
+  epoch: Epoch,
+  controllers: [Controller; 2],
+  fittings: [Fitting; 2],
+) -> Bool {
+  present = controllers[Int(unit.id)].number
+  unit.number < present or (unit.number == present and epoch > fittings[Int(unit.id)].epoch)
 }
 
 // The epoch that a message says has been granted.
@@ -454,6 +518,8 @@ fn Cluster.handle(edit self, message: Message, now: Time) -> Effect? {
 }
 
 fn Cluster.handle_request(edit self, from: Unit, wanted: Epoch, now: Time) -> Effect? {
+  proved require @network.history.has(:request(from, wanted))
+
   before = @witness.term.epoch
   is_holder = @witness.consider(from, wanted, now)
   epoch = @witness.term.epoch
@@ -559,9 +625,15 @@ pub spec fn Cluster.has_only_its_disk(self, before: Cluster, node: Node, now: Ti
 pub fn Cluster.replace(edit self, id: ControllerId, now: Time) {
   claim @has_new_spare(old self, id, now) and @setpoints == old @setpoints
   claim @has_changed_only(old self, :controller(id)) and identical(@network, old @network)
+  claim @fittings[Int(id)] == Fitting { epoch: @witness.term.epoch, next_serial: @setpoints.size }
+  claim @fittings[Int(id.partner())] == old @fittings[Int(id.partner())]
 
+  spare = @controller(id).spare(now)
+  spec fitting = Fitting { epoch: @witness.term.epoch, next_serial: @setpoints.size }
   @down.swap_remove(:controller(id))
-  @controllers[Int(id)] = @controller(id).spare(now)
+  @controllers[Int(id)] = spare
+  @fittings =
+    proof_only(if id == :primary { [fitting, @fittings[1]] } else { [@fittings[0], fitting] })
 }
 
 // Another unit is running under the name. Its disk is blank, and it has begun a full wait.

@@ -121,6 +121,7 @@ fn run_beat(edit cluster: Cluster, id: ControllerId, temperature: Celsius, now: 
   while cluster.network.next_arrival() is some(arrives) {
     invariant is_sole_survivor(cluster, id)
     invariant cluster.controller(id.partner()) == before.controller(id.partner())
+    invariant cluster.controller(id).unit() == before.controller(id).unit()
     invariant is_under_way(cluster, before, id, temperature, now)
 
     spec previous = cluster

@@ -26,6 +26,7 @@ spec fn is_delivery(before: Cluster, after: Cluster, id: ControllerId, at: Time)
   reply = if arrives { after.reply_to(next) } else { [] }
   is_sole_survivor(after, id)
     and before.network.is_in_flight(next)
+    and after.controller(id).unit() == before.controller(id).unit()
     and after.controller(id.partner()) == before.controller(id.partner())
     and (every node: Node {
       (arrives and node == to) or after.has_left_alone(before, node)
@@ -52,6 +53,7 @@ proof fn beat_begins(
   now: Time,
 ) {
   require cluster.witness == before.witness
+  require cluster.controller(id).unit() == before.controller(id).unit()
   require cluster.controller(id).has_ticked(before.controller(id), temperature)
   require every to: ValveId { cluster.valve(to).newest == before.valve(to).newest }
   require every message: Message {
@@ -79,6 +81,7 @@ proof fn beat_goes_on(
   require is_sole_survivor(previous, id),
     is_delivery(previous, cluster, id, at),
     now <= at <= now + 1s
+  require previous.controller(id).unit() == before.controller(id).unit()
   require is_under_way(previous, before, id, temperature, now)
 
   claim is_under_way(cluster, before, id, temperature, now)
