@@ -5,6 +5,12 @@
   give it one, but rules 4 and 6 need it. By name alone, the witness would vote a spare the old unit's
   epoch, and the valves would take its orders for repeats while the beer overheats. So each unit has a
   number built in, which its requests and the witness's votes carry. It's never printed.
+- **Should the witness tell a commander that its epoch is no longer the newest?** It doesn't answer
+  its renewals. So if the next epoch's holder crashes or is swapped before anyone hears from it, the
+  old commander carries on, and keeps the beer cool. But no target takes effect, even if it's given
+  again, until there's a new election. A crash did this before there were spares. To see it, run with
+  `--loss 0 --repeat 0 --delay 0 '1m isolate primary' '65.5s replace standby' '65.5s rejoin primary'
+  '2m target 12'`.
 
 ## Rules that must always hold
 1. A controller never takes command without the witness's vote, however long its partner has been

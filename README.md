@@ -30,11 +30,11 @@ Build it with `stet build`, which writes tmp/main.
     Gap:       at most 7.0 s with no order obeyed
     Beer:      17.64 to 18.32 °C, never overheated
 
-A fault is a time, then `crash`, `restart`, `isolate` or `rejoin` and a node, or `cut` or `mend` and
-the two ends of a link. The nodes are `primary`, `standby`, `witness`, `upper-valve` and
-`lower-valve`. `--help` lists the options.
+A fault is a time, then `crash`, `restart`, `isolate` or `rejoin` and a node, or `replace` and a
+controller, or `cut` or `mend` and the two ends of a link. The nodes are `primary`, `standby`,
+`witness`, `upper-valve` and `lower-valve`. `--help` lists the options.
 
-    # A replaced primary reaches a valve again, and is refused.
+    # A primary that has lost command reaches a valve again, and is refused.
     tmp/main '1m isolate primary' '2m mend primary upper-valve'
 
     # With no witness there's no takeover, and the beer overheats.
@@ -79,24 +79,55 @@ Each controller that's running saves the target, but none steers to it until the
 it. It takes effect when a controller first steers to it, and is overtaken if a newer one gets there
 first. In a run with targets, the gauge spans 2 to 22 °C, and not 17 to 22.
 
+**If a target stays unmet, give it again.** The commander may have been down when it was given, and a
+controller that isn't in command doesn't pass it on. Or the only unit that saved it may have been
+swapped for a spare. If it's still unmet with the witness in reach, restart the commander, which may
+be in an old epoch without knowing it.
+
 **One valve alone can only get the beer down to about 12.9 °C,** so a colder target needs both. The
 beer overheats above 22 °C whatever the target, so at 21 °C it has only about 75 s to spare if the
 cooling stops.
+
+## Fitting a spare
+`replace` swaps a controller for a spare from the shelf, whether it's running or down, and as often as
+you like. The witness and the valves have no spares, and `--chaos` replaces nothing.
+
+    $ tmp/main --duration 3m --every 1m '1m crash standby' '2m replace primary'
+    0:00:00.000  18.00 °C [####................] 0 open, nobody in command
+    0:00:00.027  -- witness grants epoch 1 to primary
+    0:00:00.035  -- primary takes command in epoch 1
+    0:01:00.000  !! crash standby
+    0:01:00.000  17.74 °C [###.................] 0 open, primary in command
+    0:02:00.000  !! replace primary
+    0:02:00.000  18.09 °C [####................] 2 open, nobody in command
+    0:02:05.039  -- witness grants epoch 2 to primary
+    0:02:05.059  -- primary takes command in epoch 2
+    0:03:00.000  17.91 °C [####................] 2 open, primary in command
+    ...
+
+The spare starts at once with a blank disk, so it knows of no epoch, and a target that only the old
+unit had saved is gone. It listens for 5 s, and then asks for the epoch after the newest that it has
+heard of. It has the old unit's name and cables, so a link that was cut stays cut, and messages that
+are on their way still arrive.
+
+A spare never carries on in the old unit's epoch, since the valves would take its orders for repeats.
+Each unit has a number built in, and a vote is good for that unit alone. So `--messages` may show a
+vote that reaches a spare and doesn't put it in command.
 
 ## How it works
 | Node | Its rules | On its disk |
 |-|-|-|
 | [Controller](src/controller.stet) | In command, it sends orders to the valves, a heartbeat to its partner and a renewal to the witness, each second. Otherwise it asks for the next epoch after 5 s without a heartbeat. It steps down when it hears of a newer epoch. It steers to the target in its vote, and its renewals carry any newer one that it has saved, until the witness confirms that. | the newest epoch it knows of, and the last target it was given |
-| [Witness](src/witness.stet) | It grants a new epoch only after 5 s without a renewal from the last one's holder. It records and confirms targets from that epoch alone, and every vote carries its record. | the newest epoch, its holder, and the newest target |
+| [Witness](src/witness.stet) | It grants a new epoch only after 5 s without a renewal from the last one's holder. It records and confirms targets from that epoch alone, and every vote carries its record. | the newest epoch, the unit that holds it, and the newest target |
 | [Valve](src/valve.stet) | It obeys an order only if that's newer than the last it obeyed. | that order's epoch and beat |
 
 [src/cluster.stet](src/cluster.stet) joins them to the network, and states the rules that span nodes.
 [NOTES.md](NOTES.md) has the choices that the spec left open.
 
 ## What's proved
-These hold after any sequence of lost, delayed and repeated messages, cut links, crashes and
-restarts, whatever the timing. They take it that a node writes its disk before it replies, and that
-the disk survives.
+These hold after any sequence of lost, delayed and repeated messages, cut links, crashes, restarts
+and swaps, whatever the timing. They take it that a node writes its disk before it replies, and that
+the disk survives all but a swap.
 - A controller is only ever in command of an epoch that the witness voted it, and every order
   carries an epoch that was voted to its sender.
 - The witness never votes one epoch to both controllers, and its epoch never goes down. So the two
@@ -108,9 +139,14 @@ the disk survives.
 - A crash or a restart leaves a node with only its disk, and touches no other node. A valve is then
   shut, and a controller or the witness begins a full wait. A node that's down stays as it is, and
   sends nothing.
-- Apart from its own restart, only a new heartbeat from its partner puts off a controller's wait, and
-  only a new renewal or a new epoch puts off the witness's. A denial or an echo doesn't.
-- Unless it crashes or restarts, a commander keeps its epoch until the witness grants a newer one.
+- A swap changes no other node, no link and no message in flight, and sends nothing. The spare is
+  running, with a blank disk, and begins a full wait.
+- A spare only commands an epoch that was granted after it was fitted, and voted to it and no other
+  unit. It only offers the witness a target that was given after it was fitted.
+- Apart from its own restart or swap, only a new heartbeat from its partner puts off a controller's
+  wait, and only a new renewal or a new epoch puts off the witness's. A denial or an echo doesn't.
+- Unless it crashes, restarts or is swapped, a commander keeps its epoch until the witness grants a
+  newer one.
 - A commander stops its heartbeats and renewals just while its last few beats are all unanswered.
   A receipt from an older epoch is no answer, and no beat counts before a valve has got that far.
 - Each beat hands the network just the messages that a controller owes. One that isn't lost stays in
@@ -142,10 +178,10 @@ shut if it finds it too cold. That proof stops in these places:
 No proof covers a run that panics, as one would if an epoch or a beat overflowed.
 
 ## What's only tested
-- **The takeover's time in seconds.** After generated crashes and cuts, both valves obey the survivor
-  within 10 s if no message is lost or delayed. If delayed messages are still in flight when the
-  network calms down, they do within 10 s of the last one's arrival. In both cases the survivor then
-  keeps its epoch for the ten minutes that the run goes on, and the valves obey every beat.
+- **The takeover's time in seconds.** After generated crashes, swaps and cuts, both valves obey the
+  survivor within 10 s if no message is lost or delayed. If delayed messages are still in flight when
+  the network calms down, they do within 10 s of the last one's arrival. In both cases the survivor
+  then keeps its epoch for the ten minutes that the run goes on, and the valves obey every beat.
 - **A takeover on a network that stays bad.** With 20% lost and 10% delayed by up to 10 s, it takes
   under a minute and lasts, on each of 200 seeds. A network that loses or delays enough can hold off
   a takeover for any length of time.
@@ -155,7 +191,8 @@ No proof covers a run that panics, as one would if an epoch or a beat overflowed
   in the time allowed, and settles between 17.6 and 18.4 °C. It doesn't overheat on those 200 seeds,
   or in a simulated month of `--chaos`. At other targets, up to 21 °C, it stays within 0.4 °C of the
   target after a takeover with nothing lost or delayed. At 21 °C, `--chaos` can overheat it.
-- That the partner takes over from a commander that's alive but reaches no valve.
+- That the partner takes over from a commander that's alive but reaches no valve, or from one that's
+  swapped for a spare, and that one of two spares takes over when both are swapped at once.
 - That faults, targets, messages and beats happen in order of time.
 - The timeouts' exact lengths, the network's rates, the tank, the command line and the report,
   including its count of targets.
