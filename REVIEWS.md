@@ -1,0 +1,58 @@
+# Reviews
+
+## 2027-01-06, after spares were added (bd843ed)
+**No bug found.** Six gaps follow for the owner to decide. The first one matters most.
+
+### What I tried
+- 20,000 random runs of swaps, targets, crashes and cuts, often milliseconds apart, on clean and bad
+  networks. A separate checker replayed each run's `--messages`. It checked the epochs, the valves'
+  verdicts, the targets, the temperatures, the totals other than Messages, and, with nothing lost or
+  delayed, the takeover within 10 s. All agreed. Thirty runs ended with a commander in an old epoch,
+  and four of those with an old target (gaps 1 and 2).
+- The 16 given cases and the README's three printed runs, which all match.
+- About 50 odd command lines: a swap at 0s and at the last instant, times under a millisecond, huge
+  numbers, the extreme seeds, bad bytes and the targets' limits. None panicked or was misread.
+- A year of `--chaos` (22 s, 150 MB), and a month of it with 25,000 swaps and 25,000 targets (2 s).
+
+### For the owner to decide
+Each of these does what the tickets or NOTES.md say, but could hurt a brewer. All but the last were
+run with `--loss 0 --repeat 0 --delay 0`.
+
+1. **A swap can undo a target for good, while the report says that it took effect.**
+
+       --duration 1d --every 12h '1m isolate primary' '1m cut standby upper-valve'
+       '1m cut standby lower-valve' '62s target 12'
+       '2m rejoin primary' '2m rejoin standby' '2m replace standby'
+
+   The standby steers to 12 °C in epoch 2, and is then swapped. From 2m on, every node is up and every
+   link is whole. Yet the primary holds 18 °C in epoch 1, and the spare never asks for command. A day
+   later the reading is `18.14 °C … primary in command, target 12.0 °C`, and the totals say
+   `1 took effect, 0 overtaken, 0 unmet`. The default network gives the same result.
+
+   No numbered rule is broken, since rule 6 only speaks of later epochs. But the ticket for targets
+   says that "no failover may undo the change", and nothing here tells the brewer to act. NOTES.md's
+   second open question doesn't mention this side of it. `restart standby` in place of the swap gets
+   the beer to 12 °C. `crash standby` doesn't, but then a controller is plainly down. Restarting the
+   primary cures it. Should an old commander be made to give way, or at least be shown in the report?
+2. **After a swap, no new target may ever take effect.** This is that open question:
+   `--duration 1d '1m isolate primary' '65.5s replace standby' '65.5s rejoin primary' '2m target 12'
+   '1h target 12'` stays at 18 °C all day, with both unmet. The notes say that a crash did this before.
+   But a unit that restarts ends it in 6 s, and a spare never does.
+3. **One cut link blocks every target.** `--duration 1d '1m cut primary witness' '2m target 12'` stays
+   at 18 °C, though the standby has saved the target and reaches every node. Giving it again doesn't
+   help. Restarting the primary does.
+4. **The beer can overheat with a working controller at hand,** as NOTES.md warns. Both of these pass
+   26 °C with `--duration 20m`, and exit with 1:
+   - `'1m crash witness' '2m replace primary'`. The README's part on spares doesn't warn against a swap
+     while the witness is down.
+   - `'1m cut primary witness' '1m isolate standby' '1m mend standby witness'
+     '66s mend primary standby'`. The primary steps down for a standby that reaches no valve.
+5. **A swap can set off a forgotten target.** `--duration 3d '1m crash primary' '61s target 10'
+   '61s crash standby' '62s restart primary' '2m restart standby' '2d replace primary'` holds 18 °C for
+   two days, and then chills the beer to 10 °C. The owner has settled this rule, but before spares.
+6. **A cold target counts as met when the beer can't get there.** `--duration 1h
+   '1m cut primary lower-valve' '2m target 10'` levels off at 12.87 °C with `1 took effect`. The standby
+   reaches both valves, but doesn't take over.
+
+One harmless surprise: the spare itself may win the election after its swap, and not the partner. With
+`'60.01s replace primary'` and a clean network, it did on 20 of 40 seeds.
