@@ -126,16 +126,32 @@ vote that reaches a spare and doesn't put it in command.
 
 ## What's proved
 These hold after any sequence of lost, delayed and repeated messages, cut links, crashes, restarts
-and swaps, whatever the timing. They take it that a node writes its disk before it replies, and that
-the disk survives all but a swap.
+and swaps, whatever the timing. They assume that a node writes its disk before it replies, and that
+only a swap loses a disk. They're about what the nodes do, and the report of it is only tested. No
+proof covers a run that panics, as one would if an epoch or a beat overflowed.
+
+A *beat* is a controller's turn to act, once a second. A *wait* is the 5 s of silence that a
+controller needs before it asks for an epoch, or the witness before it grants the next.
+
+**Command**
 - A controller is only ever in command of an epoch that the witness voted it, and every order
   carries an epoch that was voted to its sender.
 - The witness never votes one epoch to both controllers, and its epoch never goes down. So the two
   controllers never give orders in the same epoch.
+- Unless it crashes, restarts or is swapped, a commander keeps its epoch until the witness grants a
+  newer one.
+- Apart from its own restart or swap, only a new heartbeat from its partner starts a controller's wait
+  over, and only a new renewal or a new epoch starts the witness's over. A denial or a repeat doesn't.
+- A commander stops its heartbeats and renewals when no valve has answered its last few beats, and
+  only then. A valve's answer from an older epoch doesn't count.
+
+**Valves**
 - A valve never forgets an epoch that it has seen. It refuses every order from an older one, and
   such an order doesn't move it.
-- No valve has seen an epoch that the witness hasn't reached, so the next one is never too old. Nor
-  does a valve ever take a commander's new order for a repeat.
+- A newly granted epoch is never too old for a valve, and a valve never takes a commander's new order
+  for a repeat.
+
+**Faults and messages**
 - A crash or a restart leaves a node with only its disk, and touches no other node. A valve is then
   shut, and a controller or the witness begins a full wait. A node that's down stays as it is, and
   sends nothing.
@@ -143,39 +159,40 @@ the disk survives all but a swap.
   running, with a blank disk, and begins a full wait.
 - A spare only commands an epoch that was granted after it was fitted, and voted to it and no other
   unit. It only offers the witness a target that was given after it was fitted.
-- Apart from its own restart or swap, only a new heartbeat from its partner puts off a controller's
-  wait, and only a new renewal or a new epoch puts off the witness's. A denial or an echo doesn't.
-- Unless it crashes, restarts or is swapped, a commander keeps its epoch until the witness grants a
-  newer one.
-- A commander stops its heartbeats and renewals just while its last few beats are all unanswered.
-  A receipt from an older epoch is no answer, and no beat counts before a valve has got that far.
-- Each beat hands the network just the messages that a controller owes. One that isn't lost stays in
-  flight until its turn, and then its recipient acts on it and replies, unless it's down or the link
-  is cut. Each fault cuts or mends just the links that it names.
-- Once a controller has steered to a target, any commander of a later epoch steers to that target or
-  a newer one. No valve obeys an order made for an older target than one it has already obeyed.
+- Each fault cuts or mends just the links that it names.
+- On each beat, a controller sends just the messages that its rules call for. When a message arrives,
+  its recipient acts on it and sends any reply that's due, unless it's down or the link is cut.
+
+**Targets**
 - A controller only steers to the starting 18.0 °C, or to a target that the brewer gave and the
   witness recorded and sent it.
-- Each step of a change happens as it should. Every controller that's running saves the target, a
-  commander's renewals carry it while it's newer than the one it steers to, the witness records and
-  confirms it for its newest epoch alone, and the commander steers to it on hearing so.
+- Once a controller has steered to a target, any commander of a later epoch steers to that target or
+  a newer one. No valve obeys an order made for an older target than one it has already obeyed.
+- Every controller that's running saves a new target, and a commander's renewals carry it until it
+  steers to that or a newer one. The witness records and confirms it for its newest epoch alone, and
+  the commander steers to it on hearing so.
 
-**The takeover** is proved in [src/takeover.stet](src/takeover.stet). Say that one controller is
-down, and the other can reach the witness and both valves. Whatever came before, on the ninth beat
-and on every one after it, the survivor is in command and both valves obey it. They're open if the
-thermostat finds the beer too warm for the target that the survivor steered to as that beat began, and
-shut if it finds it too cold. That proof stops in these places:
-- It counts from a beat at which no old message is still in flight, and no wait has more than 5 s to
-  run. Every wait is set to 5 s, so that holds as long as time doesn't run backward.
+**These don't promise that the beer reaches a target, even one that "took effect".** If the newest
+epoch's holder crashes or is swapped before the commander of an earlier epoch learns of that epoch,
+the earlier one may carry on for good. It holds its old target and can't get a new one, while the
+report may show the newer target. Restarting that commander ends this. [REVIEWS.md](REVIEWS.md) has
+such a run.
+
+**The takeover** is proved in [src/takeover.stet](src/takeover.stet), for a calm network. Say that one
+controller is down, and the other is running and can reach the witness and both valves. Whatever came
+before, on the ninth beat and on every one after it, the survivor is in command and both valves obey
+it. They're open if the beer is too warm for the target that it steered to as that beat began, and
+shut if it's too cold. That proof has these limits:
+- The beats are counted from one at which no old message is still in flight, and no wait has more than
+  5 s left.
 - From then on there's no new fault or target, nothing is lost, and each beat's messages and replies
-  arrive before the next beat. They may come in any order, or twice.
-- It takes the thermostat's two temperatures from the code, and looks at the valves just after each
-  beat's orders. That those are 0.3 °C either side of the target, and that a valve stays open between
-  beats, is only tested.
-- It drives the real cluster with a loop of its own, and doesn't show that a beat's deliveries end.
-  That the program's loop takes the same steps is only tested.
-
-No proof covers a run that panics, as one would if an epoch or a beat overflowed.
+  arrive before the next beat. They may come in any order, or twice. The default network isn't that
+  calm, but `--loss 0 --delay 0` is.
+- "Too warm" and "too cold" are whatever the thermostat's code says, and the valves are looked at just
+  after each beat's orders. That the limits are 0.3 °C either side of the target, and that a valve
+  stays open between beats, is only tested.
+- It runs the real nodes in a loop of its own, and doesn't show that a beat's deliveries end. That the
+  program's loop takes the same steps is only tested.
 
 ## What's only tested
 - **The takeover's time in seconds.** After generated crashes, swaps and cuts, both valves obey the
