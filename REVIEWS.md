@@ -6,9 +6,9 @@
 ### What I tried
 - 20,000 random runs of swaps, targets, crashes and cuts, often milliseconds apart, on clean and bad
   networks. A separate checker replayed each run's `--messages`. It checked the epochs, the valves'
-  verdicts, the targets, the temperatures, the totals other than Messages, and, with nothing lost or
-  delayed, the takeover within 10 s. All agreed. Thirty runs ended with a commander in an old epoch,
-  and four of those with an old target (gaps 1 and 2).
+  verdicts, the targets, the temperatures, the totals other than Messages and Beer, and, with nothing
+  lost or delayed, the takeover within 10 s. All agreed. On a clean network, 26 runs ended with a
+  commander in an old epoch, and four with one that steered to an old target (gaps 1 and 2).
 - The 16 given cases and the README's three printed runs, which all match.
 - About 50 odd command lines: a swap at 0s and at the last instant, times under a millisecond, huge
   numbers, the extreme seeds, bad bytes and the targets' limits. None panicked or was misread.
