@@ -175,8 +175,8 @@ controller needs before it asks for an epoch, or the witness before it grants th
 **These don't promise that the beer reaches a target, even one that "took effect".** If the newest
 epoch's holder crashes or is swapped before the commander of an earlier epoch learns of that epoch,
 the earlier one may carry on for good. It holds its old target and can't get a new one, while the
-report may show the newer target. Restarting that commander ends this. [REVIEWS.md](REVIEWS.md) has
-such a run.
+report may show the newer target. With the witness in reach, restarting that commander ends this.
+[REVIEWS.md](REVIEWS.md) has such a run.
 
 **The takeover** is proved in [src/takeover.stet](src/takeover.stet), for a calm network. Say that one
 controller is down, and the other is running and can reach the witness and both valves. Whatever came
