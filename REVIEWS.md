@@ -56,3 +56,57 @@ run with `--loss 0 --repeat 0 --delay 0`.
 
 One harmless surprise: the spare itself may win the election after its swap, and not the partner. With
 `'60.01s replace primary'` and a clean network, it did on 20 of 40 seeds.
+
+## 2027-01-06, a second look at the same code (755cbf7)
+**One minor bug,** in an exit code, and none in the nodes' rules. Three more gaps follow for the owner.
+
+### The bug
+**Lost help text gives the wrong exit code.**
+- Input: `tmp/main --help > /dev/full`, or `tmp/main -h >&-`.
+- Right answer: exit code 3. README.md says "3 if output was lost", and a run's lost report gets that.
+- What it did: it said `The program couldn't write its standard output.` and exited with 101, which
+  README.md doesn't list. The failure isn't silent, and no run is affected.
+
+### What I tried
+I looked where the review above didn't. Apart from that bug, all of this was right.
+- Both tickets' "prints exactly what it does today". 6,000 random runs with `--messages` matched builds
+  from before targets (e95753a) and before spares (97b66e6), in output and exit code.
+- The Messages total, against the messages shown in 2,000 runs with no node down. The Beer total and
+  the exit code, against a separate tank in 2,000 runs with every kind of fault.
+- That `--every`, `--messages`, a shorter `--duration` and the order in which faults at different times
+  are listed don't change what happens, in 2,000 runs.
+- 5,000 runs on the default network in which a controller dies just after random faults are mended,
+  and 5,000 crashes or swaps at 21 °C. None overheated, and the warmest at 21 °C reached 21.40.
+- The README's figures on more seeds. With 20% lost and 10% delayed, the worst gap on 5,000 seeds was
+  24.1 s. A week of `--chaos` on each of 200 seeds peaked at 19.58 °C. Forty fortnights with no fault
+  had no needless failover.
+- Nodes that reboot over and over, both valves down, and other ways to write a time.
+- A full disk, a limit on file size, closed output, a reader that stalls for 70 s, a terminal, signals,
+  another locale, and the program piped into itself.
+
+### For the owner to decide
+These follow NOTES.md as written, and are numbered on from the six above.
+
+7. **Two commanders can hold a valve each, and keep the beer 7 °C below its target.**
+
+       --duration 1d --every 12h '10s target 10' '30m isolate primary'
+       '30m mend primary upper-valve' '30m cut standby upper-valve' '40m target 20'
+
+   The primary never hears of epoch 2, and holds the upper valve open for 10 °C. The standby steers to
+   20 °C, but can only shut the lower one. A day later the reading is `12.86 °C … both claim command,
+   target 20.0 °C`. The totals say `2 took effect` and `0 unmet`, and it exits with 0. NOTES.md says
+   that a valve obeys an old commander until it hears from the new one, but not what that can do to
+   the beer. Should the totals say when the beer stays far from its target?
+8. **Cuts alone can undo a target, with no crash or swap.**
+
+       --duration 1d --every 12h '1m isolate primary' '1m cut standby upper-valve'
+       '1m cut standby lower-valve' '62s target 12' '2m rejoin primary'
+
+   From 2m on, both controllers are running, and reach each other and the witness. Yet both claim
+   command all day, and the beer stays at 18 °C with `1 took effect` and `0 unmet`. This is gap 1's harm,
+   but README.md and NOTES.md's second open question only warn of it after a crash or a swap.
+   Restarting the primary cures it.
+9. **A witness that keeps rebooting blocks the takeover, though it's never down.** With `--loss 0
+   --repeat 0 --delay 0 --duration 20m '1m crash primary'`, and `restart witness` every 4 s from 60s on,
+   the standby never gets a vote. The beer reaches 27.41 °C, and the report says that it overheated.
+   That follows from the rule that a restarted witness grants nothing for 5 s.
