@@ -698,3 +698,69 @@ test "a spare listens for 5 seconds from the moment it's fitted, even as the fir
     ten_minutes_with([(0s, :crash(standby)), (0s, :crash(primary)), (fitted, :replace(:primary))])
   expect trace.terms() == [(:primary, 1)] and trace.grant_seconds() == [granted]
 }
+
+// Follows the steps after a start that they would seldom hit on. The primary has been replaced, and
+// a target has taken effect, but neither it nor a valve has heard so.
+fn after_unheard_takeover(steps: [(u8, Action)]) -> List<Scheduled> {
+  opening: List<(u8, Action)> = [
+    (100, :fault(:isolate(primary))),
+    (0, :fault(:cut(standby, :valve(:upper)))),
+    (0, :fault(:cut(standby, :valve(:lower)))),
+    (70, :target(12.0)),
+  ]
+  spaced_actions(opening + steps)
+}
+
+test "a replaced commander that's in touch steps down within 3 seconds" (
+  seed: Int,
+  steps: List<(u8, Action)>,
+  pause_ms: u16,
+  reached: ValveId,
+  repeat: Percent,
+) {
+  schedule = after_unheard_takeover(steps)
+  start = end_of(schedule) + 1ms * Int(pause_ms)
+  var world =
+    World.new(Plan { seed, duration: start, conditions: Conditions { repeat }, faults: schedule })
+  var trace = Trace { events: [] }
+  world.run_until(start, edit trace)
+  replaced = ControllerId.all.filter(id => {
+    controller = world.cluster.controller(id)
+    controller.is_in_command() and controller.epoch < world.cluster.witness.term.epoch
+  })
+
+  for node in [Node.witness, :valve(reached)] {
+    if not world.cluster.is_running(node) { world.cluster.restart(node, start) }
+    for id in replaced { world.cluster.mend(:controller(id), node) }
+  }
+
+  world.run_until(start + 3s, edit trace)
+  for id in replaced { expect not world.cluster.controller(id).is_in_command() }
+}
+
+test "whatever came before, within 10 seconds the survivor's orders are for the target in effect" (
+  seed: Int,
+  steps: List<(u8, Action)>,
+  pause_ms: u16,
+  victim: ControllerId,
+  repeat: Percent,
+) {
+  schedule = after_unheard_takeover(steps)
+  dies = end_of(schedule) + 1ms * Int(pause_ms)
+  trace = trace_of(Plan {
+    seed,
+    duration: dies + 2m,
+    conditions: Conditions { repeat },
+    faults: killing(victim, dies, schedule),
+  })
+
+  expect trace.until(dies + 10s).both_valves_obey(victim.partner(), since: dies)
+  reign = trace.since((dies + 10s).round_up(1s))
+  reign.expect_reign_of(victim.partner())
+  expect reign.both_valves_obey(victim.partner(), since: dies)
+
+  in_effect = trace.steerings().map(((_, _, target)) => target.serial).max()
+  for (_, effect) in reign.effects() {
+    if effect is :judged(order, :obeyed) { expect order.target.serial == in_effect }
+  }
+}

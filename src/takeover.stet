@@ -25,6 +25,9 @@ pub fn run_beats(
   // On the ninth beat, and on every one after it, both valves do as the survivor says.
   claim if beer.size >= 9 { is_obeyed(cluster, survivor, beer[beer.size - 1], result) }
 
+  // By then it commands the newest epoch, so no target has taken effect behind its back.
+  claim if beer.size >= 9 { is_up_to_date(cluster, survivor) }
+
   var now = start, steered: Target? = none
   for beat, temperature in beer {
     invariant is_sole_survivor(cluster, survivor) and cluster.network.is_quiet()
