@@ -5,12 +5,6 @@
   give it one, but rules 4 and 6 need it. By name alone, the witness would vote a spare the old unit's
   epoch, and the valves would take its orders for repeats while the beer overheats. So each unit has a
   number built in, which its requests and the witness's votes carry. It's never printed.
-- **Should the witness tell a commander that its epoch is no longer the newest?** It doesn't answer
-  its renewals. So if the next epoch's holder crashes or is swapped before anyone hears from it, the
-  old commander carries on, and keeps the beer cool. But no target takes effect, even if it's given
-  again, until there's a new election. A crash did this before there were spares. To see it, run with
-  `--loss 0 --repeat 0 --delay 0 '1m isolate primary' '65.5s replace standby' '65.5s rejoin primary'
-  '2m target 12'`.
 
 ## Rules that must always hold
 1. A controller never takes command without the witness's vote, however long its partner has been
@@ -32,6 +26,9 @@
 9. A swap changes no other node, and no link.
 10. A spare only ever offers the witness a target that was given after it was fitted.
 11. A spare never commands an epoch that was granted before it was fitted, or to another unit.
+12. While nothing is lost or delayed, a replaced commander that stays in touch with the witness and a
+    valve steps down within 3 s.
+13. A denial never unseats the newest epoch's commander.
 
 ## Other rules
 - Each node has a small disk, which is written before the node sends anything. It's only lost
@@ -41,6 +38,12 @@
   restarts, nobody takes over and the beer may overheat.
 - A commander steps down on hearing of any newer epoch, even if its partner reaches no valve. If it
   can't reach the witness it never gets command back, and the beer may overheat.
+- Each renewal from an older epoch, even a late or repeated one, gets one denial at once, the same
+  message that a request gets. It gets no reply if the newest epoch went to the sender's own name.
+  Either way it records no target, and is no sign of life.
+- A controller treats every denial alike. So a replaced commander steps down even if its successor is
+  dead, and the valves get no orders for the few seconds of a new election. That fits in a takeover's
+  usual 10 s.
 - The waits are fixed at 5 s, however bad the network is. With `--delay 100`, two healthy controllers
   swap command about once a minute. With `--loss 90`, or `--delay 100 --max-delay 30m`, the beer
   sometimes overheats while the nodes can still reach each other.
@@ -88,8 +91,7 @@
 - 21 °C is the warmest target, though it leaves only about 75 s without cooling. A takeover fits in
   that, but a long outage of the witness or a very bad network doesn't.
 - The witness heeds such a renewal, even a late or repeated one, only from its newest epoch. It saves
-  the target if that's newer than its record, and either way confirms its record. A renewal from an
-  older epoch gets no reply.
+  the target if that's newer than its record, and either way confirms its record.
 - A commander steers to a confirmed target that's newer than its present one. Other controllers
   ignore confirmations.
 - Every vote carries the witness's record, and a controller that takes command steers to that. The

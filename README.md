@@ -81,8 +81,7 @@ first. In a run with targets, the gauge spans 2 to 22 °C, and not 17 to 22.
 
 **If a target stays unmet, give it again.** The commander may have been down when it was given, and a
 controller that isn't in command doesn't pass it on. Or the only unit that saved it may have been
-swapped for a spare. If it's still unmet with the witness in reach, restart the commander, which may
-be in an old epoch without knowing it.
+swapped for a spare.
 
 **One valve alone can only get the beer down to about 12.9 °C,** so a colder target needs both. The
 beer overheats above 22 °C whatever the target, so at 21 °C it has only about 75 s to spare if the
@@ -118,7 +117,7 @@ vote that reaches a spare and doesn't put it in command.
 | Node | Its rules | On its disk |
 |-|-|-|
 | [Controller](src/controller.stet) | In command, it sends orders to the valves, a heartbeat to its partner and a renewal to the witness, each second. Otherwise it asks for the next epoch after 5 s without a heartbeat. It steps down when it hears of a newer epoch. It steers to the target in its vote, and its renewals carry any newer one that it has saved, until the witness confirms that. | the newest epoch it knows of, and the last target it was given |
-| [Witness](src/witness.stet) | It grants a new epoch only after 5 s without a renewal from the last one's holder. It records and confirms targets from that epoch alone, and every vote carries its record. | the newest epoch, the unit that holds it, and the newest target |
+| [Witness](src/witness.stet) | It grants a new epoch only after 5 s without a renewal from the last one's holder. It records and confirms targets from that epoch alone, and every vote carries its record. It answers a replaced commander's renewal with a denial. | the newest epoch, the unit that holds it, and the newest target |
 | [Valve](src/valve.stet) | It obeys an order only if that's newer than the last it obeyed. | that order's epoch and beat |
 
 [src/cluster.stet](src/cluster.stet) joins them to the network, and states the rules that span nodes.
@@ -139,7 +138,9 @@ controller needs before it asks for an epoch, or the witness before it grants th
 - The witness never votes one epoch to both controllers, and its epoch never goes down. So the two
   controllers never give orders in the same epoch.
 - Unless it crashes, restarts or is swapped, a commander keeps its epoch until the witness grants a
-  newer one.
+  newer one. So no denial unseats the newest epoch's commander.
+- The witness answers each renewal from an older epoch with one denial, unless the newest epoch went
+  to the sender's own name. That renewal records no target, and is no sign of life.
 - Apart from its own restart or swap, only a new heartbeat from its partner starts a controller's wait
   over, and only a new renewal or a new epoch starts the witness's over. A denial or a repeat doesn't.
 - A commander stops its heartbeats and renewals when no valve has answered its last few beats, and
@@ -172,17 +173,14 @@ controller needs before it asks for an epoch, or the witness before it grants th
   steers to that or a newer one. The witness records and confirms it for its newest epoch alone, and
   the commander steers to it on hearing so.
 
-**These don't promise that the beer reaches a target, even one that "took effect".** If the newest
-epoch's holder crashes or is swapped before the commander of an earlier epoch learns of that epoch,
-the earlier one may carry on for good. It holds its old target and can't get a new one, while the
-report may show the newer target. With the witness in reach, restarting that commander ends this.
-[REVIEWS.md](REVIEWS.md) has such a run.
+**These don't promise that the beer reaches a target, even one that "took effect".** Its commander
+may not reach both valves, and a replaced one that's cut off from the witness may still hold a valve.
 
 **The takeover** is proved in [src/takeover.stet](src/takeover.stet), for a calm network. Say that one
 controller is down, and the other is running and can reach the witness and both valves. Whatever came
-before, on the ninth beat and on every one after it, the survivor is in command and both valves obey
-it. They're open if the beer is too warm for the target that it steered to as that beat began, and
-shut if it's too cold. That proof has these limits:
+before, on the ninth beat and on every one after it, the survivor commands the newest epoch and both
+valves obey it. They're open if the beer is too warm for the target that it steered to as that beat
+began, and shut if it's too cold. That proof has these limits:
 - The beats are counted from one at which no old message is still in flight, and no wait has more than
   5 s left.
 - From then on there's no new fault or target, nothing is lost, and each beat's messages and replies
@@ -204,6 +202,9 @@ shut if it's too cold. That proof has these limits:
   a takeover for any length of time.
 - **That a target takes effect within 3 s,** if nothing is lost or delayed and the newest epoch's
   commander is in touch with the witness and a valve. It's tried after generated crashes and cuts.
+- **That a replaced commander steps down within 3 s,** if nothing is lost or delayed and it's in touch
+  with the witness and a valve. And that if it's the survivor, its orders are for the target in effect
+  within the takeover's 10 s. Both are tried after generated crashes, swaps, cuts and targets.
 - **That the beer stays cool.** In the generated takeovers at 18 °C it warms by no more than it could
   in the time allowed, and settles between 17.6 and 18.4 °C. It doesn't overheat on those 200 seeds,
   or in a simulated month of `--chaos`. At other targets, up to 21 °C, it stays within 0.4 °C of the

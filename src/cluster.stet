@@ -182,6 +182,18 @@ pub type Cluster {
     if message is :request(_, wanted) { wanted <= @witness.term.epoch + 1 }
   }
 
+  // A replaced commander's name never has the newest epoch, so the witness always tells it. That's
+  // so because nobody asks for an epoch under a commander's name.
+  claim if @witness.term.holder is some(Unit { id, .. }) {
+    could_have_asked(@controllers[Int(id)], @fittings[Int(id)], @witness.term.epoch)
+  }
+
+  claim every message in @network.history {
+    if message is :request(Unit { id, .. }, wanted) {
+      could_have_asked(@controllers[Int(id)], @fittings[Int(id)], wanted)
+    }
+  }
+
   // A commander never counts a beat as answered unless a valve has got at least that far.
   claim every controller in @controllers {
     if controller.role is :commanding(command) and command.answered_beat > 0 {
@@ -259,6 +271,15 @@ spec fn is_in_its_time(
 ) -> Bool {
   present = controllers[Int(unit.id)].number
   unit.number < present or (unit.number == present and epoch > fittings[Int(unit.id)].epoch)
+}
+
+// The controller, or an earlier unit with its name, could have asked for the epoch by now.
+spec fn could_have_asked(controller: Controller, fitting: Fitting, epoch: Epoch) -> Bool {
+  if controller.is_in_command() {
+    epoch <= controller.epoch
+  } else {
+    epoch <= max(controller.epoch, fitting.epoch) + 1
+  }
 }
 
 // The epoch that a message says has been granted.
@@ -489,6 +510,7 @@ pub spec fn Cluster.reply_to(self, message: Message) -> [Message] {
     } else {
       [:denial(from.id, epoch)]
     }
+    :renewal(from, stamp, _) if stamp.epoch < epoch and holder?.id != from => [:denial(from, epoch)]
     :renewal(from, stamp, some(_)) if stamp.epoch == epoch => [
       :confirmation(from, epoch, @witness.record),
     ]
@@ -538,6 +560,11 @@ fn Cluster.handle_renewal(
   now: Time,
 ) -> Effect? {
   proved require @network.history.has(:renewal(from, stamp, proposed))
+
+  if @witness.denies_renewal(from, stamp.epoch) {
+    @network.send(:denial(from, @witness.term.epoch), now)
+    return none
+  }
 
   @witness.renew(stamp, now)
   before = @witness.record

@@ -104,7 +104,7 @@ test "a renewal that's late still has its target recorded, but is no sign of lif
   expect cluster.witness.protected_until == 6s
 }
 
-test "a replaced commander isn't told of its successor's target" {
+test "a replaced commander is told to step down, and not of its successor's target" {
   var cluster = cooling_cluster()
   for other in [Node.controller(:standby), :valve(:upper), :valve(:lower)] {
     cluster.cut(:controller(:primary), other)
@@ -112,10 +112,47 @@ test "a replaced commander isn't told of its successor's target" {
 
   _ = cluster.beat(:standby, cold, 1m)
   expect cluster.give_target(12.5)
-  expect cluster.beat(:primary, cold, 61s) == []
-  expect cluster.beat(:standby, cold, 61s).has(:steered(:standby, cold_spell))
-  expect cluster.beat(:primary, cold, 62s) == []
-  expect cluster.controller(:primary).steered_target() == starting_target
+  if each(false, true) {
+    expect cluster.beat(:standby, cold, 61s).has(:steered(:standby, cold_spell))
+  }
+
+  expect cluster.beat(:primary, cold, 62s) == [:stepped_down(:primary, 2)]
+  expect cluster.controller(:primary).steered_target() is none
+}
+
+// Sends the message, and returns the replies that arrive.
+fn Cluster.replies_to(edit self, message: Message, now: Time) -> List<Message> {
+  @network.send(message, now)
+  expect @deliver(now)?.message == message
+
+  var replies = List<Message>()
+  while @deliver(now) is some(delivery) { replies.push(delivery.message) }
+  replies
+}
+
+test "each old renewal gets one denial, unless its name has the newest epoch, and changes nothing" {
+  var cluster = cooling_cluster()
+  expect cluster.give_target(12.5)
+  cluster.restart(:controller(:primary), 2s)
+  holder = each(ControllerId.all)
+  expect cluster.beat(holder, cold, 1m).has(:granted(holder, 2))
+  if each(false, true) { cluster.replace(:primary, 1m) }
+  if each(false, true) { cluster.restart(:witness, 1m) }
+
+  before = copy cluster.witness
+  late: Message = :renewal(:primary, Stamp { epoch: 1, beat: each(1, 9) }, each(none, cold_spell))
+  replies: List<Message> = if holder == :primary { [] } else { [:denial(:primary, 2)] }
+  for _ in 0..2 {
+    expect cluster.replies_to(late, 61s) == replies and cluster.witness == before
+  }
+}
+
+test "a late denial doesn't unseat the newest epoch's commander" {
+  var cluster = cooling_cluster()
+  cluster.restart(:controller(:primary), 2s)
+  _ = cluster.beat(:primary, cold, 1m)
+  cluster.network.send(:denial(:primary, each(1, 2)), 61s)
+  expect cluster.settle(61s) == [] and cluster.controller(:primary).is_in_command()
 }
 
 test "a target is missed just when both controllers are down" {

@@ -634,7 +634,7 @@ test "both controllers are swapped in turn on the usual network" with scenarios 
     Faults:    5
     Messages:  7,082 sent, 342 lost, 338 delayed, 322 repeated
     Epochs:    4 granted
-    Orders:    2,162 obeyed, 185 late or repeated, 0 refused for an old epoch
+    Orders:    2,163 obeyed, 183 late or repeated, 0 refused for an old epoch
     Gap:       at most 10.0 s with no order obeyed
     Targets:   2 given, 2 took effect, 0 overtaken, 0 unmet, longest wait 0.1 s
     Beer:      13.67 to 18.32 °C, never overheated

@@ -55,7 +55,8 @@ pub type Message =
   | request(from: Unit, wanted: Epoch)
   | vote(to: Unit, epoch: Epoch, record: Target)
   | denial(to: ControllerId, newest: Epoch)
-  // The controller in command tells its partner, and the witness, that it's still at work.
+  // The controller in command tells its partner, and the witness, that it's still at work. The
+  // witness answers a replaced commander's renewal with a denial.
   | heartbeat(from: ControllerId, stamp: Stamp)
   | renewal(from: ControllerId, stamp: Stamp, proposed: Target?)
   // The witness answers a renewal that carries a target, if that's from its newest epoch.

@@ -31,7 +31,7 @@ pub fn run_beats(
   var now = start, steered: Target? = none
   for beat, temperature in beer {
     invariant is_sole_survivor(cluster, survivor) and cluster.network.is_quiet()
-    invariant now >= start + 1s * min(beat, 6) and (beat > 0 or now == start)
+    invariant now >= start + 1s * min(beat, 7) and (beat > 1 or now == start + 1s * beat)
     invariant has_the_say(cluster, survivor) or is_on_course(cluster, survivor, start, beat)
     invariant if beat >= 9 { is_obeyed(cluster, survivor, beer[beat - 1], steered) }
 
@@ -71,20 +71,28 @@ pub spec fn is_obeyed(
   }
 }
 
-// It's in command, and no valve has seen a newer epoch.
+// It's in command of the newest epoch.
 spec fn has_the_say(cluster: Cluster, id: ControllerId) -> Bool {
-  cluster.controller(id).is_in_command()
-    and cluster.valve(:upper).newest.epoch <= cluster.controller(id).epoch
-    and cluster.valve(:lower).newest.epoch <= cluster.controller(id).epoch
+  cluster.controller(id).is_in_command() and is_up_to_date(cluster, id)
 }
 
-// Counting from 0, the slowest way is to be refused on beat 0, wait until beat 6, learn the newest
-// epoch from a denial, and get the vote on beat 7.
+// Counting from 0, the two slowest ways both get the vote on beat 7. One is to be refused on beat
+// 0, wait until beat 6, and learn the newest epoch from a denial. The other is to be obeyed on beat
+// 0, and learn that epoch as its renewal is denied on beat 1.
 spec fn is_on_course(cluster: Cluster, id: ControllerId, start: Time, beat: Int) -> Bool {
   if beat == 0 { return cluster.waits_end_by(start + 5s) }
-  not cluster.controller(id).is_in_command()
-    and cluster.waits_end_by(start + 6s)
-    and (beat <= 6 or (beat == 7 and is_up_to_date(cluster, id)))
+  if cluster.controller(id).is_in_command() {
+    beat == 1 and is_answered(cluster, id) and cluster.waits_end_by(start + 5s)
+  } else if is_up_to_date(cluster, id) {
+    beat <= 7 and cluster.waits_end_by(start + 7s)
+  } else {
+    beat <= 6 and cluster.waits_end_by(start + 6s)
+  }
+}
+
+// A valve has answered its latest beat, so its next will send a renewal.
+spec fn is_answered(cluster: Cluster, id: ControllerId) -> Bool {
+  cluster.controller(id).role is :commanding(command) and command.answered_beat >= command.beat
 }
 
 spec fn is_up_to_date(cluster: Cluster, id: ControllerId) -> Bool {
@@ -104,15 +112,22 @@ fn run_beat(edit cluster: Cluster, id: ControllerId, temperature: Celsius, now: 
       and is_obeyed(cluster, id, temperature, (old cluster).controller(id).steered_target())
   }
 
-  // A replaced commander steps down.
+  // A replaced commander steps down, unless it must first get a valve's answer.
   claim if (old cluster).controller(id).is_in_command() and not has_the_say(old cluster, id) {
-    cluster.witness == (old cluster).witness and has_stepped_down(cluster, id, now + 6s)
+    cluster.witness == (old cluster).witness
+      and if is_answered(old cluster, id) {
+        has_stepped_down(cluster, id, now + 6s) and is_up_to_date(cluster, id)
+      } else {
+        has_stepped_down(cluster, id, now + 6s)
+          or (is_answered(cluster, id) and not is_up_to_date(cluster, id))
+      }
   }
 
   // One that's waiting gets the say, or goes on waiting. Once it's due, it at least catches up.
   claim if not (old cluster).controller(id).is_in_command() and not has_the_say(cluster, id) {
     cluster.witness == (old cluster).witness
       and cluster.controller(id).role == (old cluster).controller(id).role
+      and cluster.controller(id).epoch >= (old cluster).controller(id).epoch
       and if is_due(old cluster, id, now) {
         is_up_to_date(cluster, id) and not is_up_to_date(old cluster, id)
       }

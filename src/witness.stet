@@ -1,6 +1,6 @@
 // The witness decides which controller is in command, by granting epochs. It also records the
 // target, so that each new commander carries on with it.
-import ./protocol { Epoch, Stamp, Target, Time, Unit, silence_limit, starting_target }
+import ./protocol { ControllerId, Epoch, Stamp, Target, Time, Unit, silence_limit, starting_target }
 
 // The newest epoch and the unit that it went to.
 pub data Term { epoch: Epoch = 0, holder: Unit? = none }
@@ -67,6 +67,12 @@ pub fn Witness.renew(edit self, stamp: Stamp, now: Time) {
 // A renewal is news if it's from the newest epoch, and later than the last one heard.
 pub spec fn Witness.is_sign_of_life(self, stamp: Stamp) -> Bool {
   stamp.epoch == @term.epoch and stamp.is_after(@last_renewal)
+}
+
+// Whether a renewal gets a denial, which tells its sender that it has been replaced. The holder's
+// name gets none, since a denial that overtook its vote would make it ignore that vote.
+pub fn Witness.denies_renewal(self, from: ControllerId, epoch: Epoch) -> Bool {
+  epoch < @term.epoch and @term.holder?.id != from
 }
 
 // Takes in the target that a renewal carries, however late, and returns whether to confirm the

@@ -67,6 +67,11 @@ proof fn beat_begins(
 
   no_valve_is_ahead_of_its_commander(before, id, :upper)
   no_valve_is_ahead_of_its_commander(before, id, :lower)
+  if is_answered(before, id) and cluster.controller(id).latest_stamp() is some(stamp) {
+    prove cluster.network.is_in_flight(
+      :renewal(id, stamp, cluster.controller(id).unconfirmed_target())
+    )
+  }
 }
 
 proof fn beat_goes_on(
@@ -106,7 +111,8 @@ spec fn is_being_obeyed(
   :commanding(command) = cluster.controller(id).role else return false
   stamp = Stamp { epoch: cluster.controller(id).epoch, beat: command.beat }
   position = command.position
-  thermostat.suits(position, temperature, target.setpoint)
+  is_up_to_date(cluster, id)
+    and thermostat.suits(position, temperature, target.setpoint)
     and (every to: ValveId {
       valve = cluster.valve(to)
       if stamp.is_after(valve.newest) {
@@ -120,7 +126,7 @@ spec fn is_being_obeyed(
         match message {
           :order(order) => order == Order { from: id, to: order.to, stamp, position, target }
           :receipt(_, _, newest) => newest == stamp
-          :heartbeat(from, _) | :renewal(from, _, _) => from == id
+          :heartbeat(from, sent) | :renewal(from, sent, _) => from == id and sent == stamp
           :confirmation(_, _, _) => true
           else => false
         }
@@ -128,35 +134,47 @@ spec fn is_being_obeyed(
     }
 }
 
-// It has stepped down, or an order or a receipt is in flight that will make it.
+// It has stepped down, or is as the beat left it. News of the newer epoch is on its way, or else a
+// valve's answer is.
 spec fn is_being_refused(cluster: Cluster, before: Cluster, id: ControllerId, now: Time) -> Bool {
   epoch = before.controller(id).epoch
+  newest = cluster.witness.term.epoch
   cluster.witness == before.witness
-    and epoch < cluster.witness.term.epoch
-    and (has_stepped_down(cluster, id, now + 6s)
-      or (cluster.controller(id).is_in_command()
-        and cluster.controller(id).epoch == epoch
-        and (will_refuse(cluster, id, :upper) or will_refuse(cluster, id, :lower))))
+    and epoch < newest
+    and cluster.witness.term.holder?.id != id
+    and (if cluster.controller(id).is_in_command() {
+      cluster.controller(id).epoch == epoch
+        and (is_answered(cluster, id) or will_be_answered(cluster, id))
+    } else {
+      has_stepped_down(cluster, id, now + 6s)
+    })
+    and (not is_answered(before, id)
+      or is_up_to_date(cluster, id)
+      or cluster.network.is_in_flight(:denial(id, newest))
+      or any message: Message {
+        cluster.network.is_in_flight(message) and message is :renewal(_, _, _)
+      })
     and every message: Message {
       if cluster.network.is_in_flight(message) {
         match message {
           :order(order) => order.from == id and order.stamp.epoch == epoch
           :heartbeat(from, stamp) | :renewal(from, stamp, _) => from == id and stamp.epoch == epoch
           :receipt(_, _, _) => true
+          :denial(_, told) => told == newest
           else => false
         }
       }
     }
 }
 
-spec fn will_refuse(cluster: Cluster, id: ControllerId, to: ValveId) -> Bool {
+// Its latest order is on its way to the upper valve, or a receipt is on its way back.
+spec fn will_be_answered(cluster: Cluster, id: ControllerId) -> Bool {
   :commanding(command) = cluster.controller(id).role else return false
   stamp = Stamp { epoch: cluster.controller(id).epoch, beat: command.beat }
-  order = Order { from: id, to, stamp, position: command.position, target: command.target }
-  newest = cluster.valve(to).newest
-  newest.epoch > stamp.epoch
-    and (cluster.network.is_in_flight(:order(order))
-      or cluster.network.is_in_flight(:receipt(to, id, newest)))
+  order = Order { from: id, to: :upper, stamp, position: command.position, target: command.target }
+  newest = cluster.valve(:upper).newest
+  cluster.network.is_in_flight(:order(order))
+    or (cluster.network.is_in_flight(:receipt(:upper, id, newest)) and not stamp.is_after(newest))
 }
 
 // Its request, if it made one, is on its way to the witness, or the answer is on its way back.
