@@ -192,6 +192,11 @@ began, and shut if it's too cold. That proof has these limits:
 - It runs the real nodes in a loop of its own, and doesn't show that a beat's deliveries end. That the
   program's loop takes the same steps is only tested.
 
+**A replaced commander gives up its epoch within two beats,** if it can reach the witness and one valve.
+That's proved in [src/step_down.stet](src/step_down.stet), whatever came before, and whether or not its
+partner is running. It too has a loop of its own, with no new fault or target, in which nothing is lost
+and all that's in flight arrives before the next beat.
+
 ## What's only tested
 - **The takeover's time in seconds.** After generated crashes, swaps and cuts, both valves obey the
   survivor within 10 s if no message is lost or delayed. If delayed messages are still in flight when
@@ -202,9 +207,9 @@ began, and shut if it's too cold. That proof has these limits:
   a takeover for any length of time.
 - **That a target takes effect within 3 s,** if nothing is lost or delayed and the newest epoch's
   commander is in touch with the witness and a valve. It's tried after generated crashes and cuts.
-- **That a replaced commander steps down within 3 s,** if nothing is lost or delayed and it's in touch
-  with the witness and a valve. And that if it's the survivor, its orders are for the target in effect
-  within the takeover's 10 s. Both are tried after generated crashes, swaps, cuts and targets.
+- **A replaced commander's time in seconds.** If nothing is lost or delayed and it's in touch with the
+  witness and a valve, it steps down within 3 s. If it's the survivor, its orders are for the target in
+  effect within the takeover's 10 s. Both are tried after generated crashes, swaps, cuts and targets.
 - **That the beer stays cool.** In the generated takeovers at 18 °C it warms by no more than it could
   in the time allowed, and settles between 17.6 and 18.4 °C. It doesn't overheat on those 200 seeds,
   or in a simulated month of `--chaos`. At other targets, up to 21 °C, it stays within 0.4 °C of the

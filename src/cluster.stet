@@ -462,6 +462,10 @@ pub spec fn Cluster.can_pass(self, from: Node, to: Node) -> Bool {
   @is_running(to) and not @network.is_cut(from, to)
 }
 
+pub spec fn Cluster.are_in_touch(self, a: Node, b: Node) -> Bool {
+  @can_pass(a, b) and @can_pass(b, a)
+}
+
 // The message's recipient has done its part. `deliver` says what a sign of life does to its wait.
 pub spec fn Cluster.has_acted_on(self, before: Cluster, message: Message, now: Time) -> Bool {
   match message {

@@ -169,6 +169,11 @@ pub spec fn Controller.latest_stamp(self) -> Stamp? {
   if @role is :commanding(command) { Stamp { epoch: @epoch, beat: command.beat } } else { none }
 }
 
+// A valve has answered its latest beat, so its next will send a renewal.
+pub spec fn Controller.is_answered(self) -> Bool {
+  @role is :commanding(command) and command.answered_beat >= command.beat
+}
+
 // It will never send this stamp again, or an earlier one.
 pub spec fn Controller.has_reached(self, stamp: Stamp) -> Bool {
   if @latest_stamp() is some(latest) { not stamp.is_after(latest) } else { stamp.epoch <= @epoch }
@@ -253,6 +258,7 @@ pub fn Controller.learn_epoch(edit self, epoch: Epoch, now: Time) {
 pub spec fn Controller.has_learned(self, before: Controller, epoch: Epoch) -> Bool {
   @epoch == max(before.epoch, epoch)
     and @is_in_command() == (before.is_in_command() and epoch <= before.epoch)
+    and (not @is_in_command() or @role == before.role)
 }
 
 // Only a beat that's new counts, or else echoes of a dead partner could put off the takeover.

@@ -47,13 +47,9 @@ pub fn run_beats(
 pub spec fn is_sole_survivor(cluster: Cluster, id: ControllerId) -> Bool {
   cluster.network.is_lossless()
     and not cluster.is_running(:controller(id.partner()))
-    and are_in_touch(cluster, :controller(id), :witness)
-    and are_in_touch(cluster, :controller(id), :valve(:upper))
-    and are_in_touch(cluster, :controller(id), :valve(:lower))
-}
-
-spec fn are_in_touch(cluster: Cluster, a: Node, b: Node) -> Bool {
-  cluster.can_pass(a, b) and cluster.can_pass(b, a)
+    and cluster.are_in_touch(:controller(id), :witness)
+    and cluster.are_in_touch(:controller(id), :valve(:upper))
+    and cluster.are_in_touch(:controller(id), :valve(:lower))
 }
 
 // Both valves have obeyed its latest beat. They're open if the beer is too warm for the target that
@@ -82,17 +78,12 @@ spec fn has_the_say(cluster: Cluster, id: ControllerId) -> Bool {
 spec fn is_on_course(cluster: Cluster, id: ControllerId, start: Time, beat: Int) -> Bool {
   if beat == 0 { return cluster.waits_end_by(start + 5s) }
   if cluster.controller(id).is_in_command() {
-    beat == 1 and is_answered(cluster, id) and cluster.waits_end_by(start + 5s)
+    beat == 1 and cluster.controller(id).is_answered() and cluster.waits_end_by(start + 5s)
   } else if is_up_to_date(cluster, id) {
     beat <= 7 and cluster.waits_end_by(start + 7s)
   } else {
     beat <= 6 and cluster.waits_end_by(start + 6s)
   }
-}
-
-// A valve has answered its latest beat, so its next will send a renewal.
-spec fn is_answered(cluster: Cluster, id: ControllerId) -> Bool {
-  cluster.controller(id).role is :commanding(command) and command.answered_beat >= command.beat
 }
 
 spec fn is_up_to_date(cluster: Cluster, id: ControllerId) -> Bool {
@@ -115,11 +106,11 @@ fn run_beat(edit cluster: Cluster, id: ControllerId, temperature: Celsius, now: 
   // A replaced commander steps down, unless it must first get a valve's answer.
   claim if (old cluster).controller(id).is_in_command() and not has_the_say(old cluster, id) {
     cluster.witness == (old cluster).witness
-      and if is_answered(old cluster, id) {
+      and if (old cluster).controller(id).is_answered() {
         has_stepped_down(cluster, id, now + 6s) and is_up_to_date(cluster, id)
       } else {
         has_stepped_down(cluster, id, now + 6s)
-          or (is_answered(cluster, id) and not is_up_to_date(cluster, id))
+          or (cluster.controller(id).is_answered() and not is_up_to_date(cluster, id))
       }
   }
 

@@ -67,7 +67,7 @@ proof fn beat_begins(
 
   no_valve_is_ahead_of_its_commander(before, id, :upper)
   no_valve_is_ahead_of_its_commander(before, id, :lower)
-  if is_answered(before, id) and cluster.controller(id).latest_stamp() is some(stamp) {
+  if before.controller(id).is_answered() and cluster.controller(id).latest_stamp() is some(stamp) {
     prove cluster.network.is_in_flight(
       :renewal(id, stamp, cluster.controller(id).unconfirmed_target())
     )
@@ -144,11 +144,11 @@ spec fn is_being_refused(cluster: Cluster, before: Cluster, id: ControllerId, no
     and cluster.witness.term.holder?.id != id
     and (if cluster.controller(id).is_in_command() {
       cluster.controller(id).epoch == epoch
-        and (is_answered(cluster, id) or will_be_answered(cluster, id))
+        and (cluster.controller(id).is_answered() or will_be_answered(cluster, id))
     } else {
       has_stepped_down(cluster, id, now + 6s)
     })
-    and (not is_answered(before, id)
+    and (not before.controller(id).is_answered()
       or is_up_to_date(cluster, id)
       or cluster.network.is_in_flight(:denial(id, newest))
       or any message: Message {
