@@ -101,6 +101,9 @@
 - In a run that's given any target, each reading ends with the newest that has taken effect, the
   gauge spans 2 to 22 °C, `--messages` shows the targets that votes and renewals carry, and the totals
   count the targets. Their longest wait is among those that took effect, rounded up like the gap.
+- A stretch astray is judged from beat to beat, on the unrounded temperature, whatever `--every` is.
+  Exactly 1 °C off isn't astray, and the starting 18.0 counts as a target. A new temperature ends a
+  stretch, but not the same one given again, or one that's changed back before any beat sees it.
 
 ### Spares
 - `replace` swaps a controller for a spare, whether it's running or down, any number of times. It's a

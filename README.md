@@ -87,6 +87,29 @@ swapped for a spare.
 beer overheats above 22 °C whatever the target, so at 21 °C it has only about 75 s to spare if the
 cooling stops.
 
+### When the beer strays
+A target that "took effect" may still not be reached. So in a run that's given a target, the totals may
+have one more line, between Targets and Beer:
+
+    Astray:    over 1 °C from target 20.0 °C, 0:40:01.000 to 24:00:00.000
+
+It gives the first and last beats of the longest stretch in which the beer stayed over 1 °C above or
+below the target that a reading would show, or of the earliest in a tie. A change in that target's
+temperature ends a stretch. The line is only printed if those beats are 30 minutes or more apart, and
+it doesn't change the exit code. These are two of its causes, and mending the links cures both:
+
+    # Two commanders hold a valve each. The replaced one can't hear that it has been replaced, and
+    # keeps its valve open for the old target, so the beer sits at 12.86 °C.
+    tmp/main --duration 1d '10s target 10' '30m isolate primary' '30m mend primary upper-valve' \
+      '30m cut standby upper-valve' '40m target 20'
+
+    # The commander reaches one valve, which is enough to keep command, but not to get to 10 °C.
+    tmp/main --duration 1h '1m cut primary lower-valve' '2m target 10'
+
+**A run without this line may still have gone wrong.** It misses shorter stretches, however many there
+are. It also misses unmet targets, since the beer is only compared with the one in effect, so look at
+the Targets line too.
+
 ## Fitting a spare
 `replace` swaps a controller for a spare from the shelf, whether it's running or down, and as often as
 you like. The witness and the valves have no spares, and `--chaos` replaces nothing.
@@ -218,6 +241,6 @@ and all that's in flight arrives before the next beat.
   swapped for a spare, and that one of two spares takes over when both are swapped at once.
 - That faults, targets, messages and beats happen in order of time.
 - The timeouts' exact lengths, the network's rates, the tank, the command line and the report,
-  including its count of targets.
+  including its count of targets and its Astray line.
 - That a run repeats exactly. The compiler also checks that the simulation reads no real clock and
   no outside randomness.

@@ -3,6 +3,7 @@ import ./cluster { Effect }
 import ./network { Traffic }
 import ./protocol { ControllerId, Message, Node, Setpoint, Stamp, Target, Time, starting_target }
 import ./simulation { Event, Reading }
+import ./straying { Stretch }
 import ./summary { Summary }
 import ./tank
 import ./targets { Targets }
@@ -119,7 +120,13 @@ pub fn totals(summary: Summary, traffic: Traffic) -> Text {
     Gap:       at most {seconds_text(summary.longest_unattended)} with no order obeyed
 
     """
-  if summary.targets.given() > 0 { text.add("Targets:   {targets_text(summary.targets)}\n") }
+  if summary.targets.given() > 0 {
+    text.add("Targets:   {targets_text(summary.targets)}\n")
+    if summary.straying.worth_reporting() is some(stretch) {
+      text.add("Astray:    {stretch_text(stretch)}\n")
+    }
+  }
+
   text + "Beer:      {beer_text(summary)}\n"
 }
 
@@ -137,6 +144,10 @@ fn targets_text(targets: Targets) -> Text {
   "{targets.given().with_commas()} given, {targets.took_effect.with_commas()} took effect, "
     + "{targets.overtaken().with_commas()} overtaken, {targets.unmet().with_commas()} unmet, "
     + "longest wait {seconds_text(targets.longest_wait)}"
+}
+
+fn stretch_text(stretch: Stretch) -> Text {
+  "over 1 °C from {target_text(stretch.setpoint)}, {clock(stretch.first)} to {clock(stretch.last)}"
 }
 
 // Rounds up, so that a gap or a wait never looks shorter than it was.

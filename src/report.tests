@@ -161,3 +161,11 @@ test "whatever faults keep the beer from its target, the totals say so" (seed: I
   _ = simulation.run(plan, (now, event) => record.add(now, event))
   record.expect_astray_line()
 }
+
+test "a run that's given no target has no Astray line, however far the beer strays" {
+  var record = Record {}
+  plan = Plan { duration: 1h, conditions: Conditions { loss: 100 } }
+  _ = simulation.run(plan, (now, event) => record.add(now, event))
+  expect astray_line(record.beats) is not none
+  record.expect_astray_line()
+}

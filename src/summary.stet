@@ -2,6 +2,7 @@
 import ./cluster { Effect }
 import ./protocol { Time }
 import ./simulation { Event }
+import ./straying { Straying }
 import ./tank
 import ./targets { Targets }
 import ./thermostat { Celsius }
@@ -15,6 +16,7 @@ pub data Summary {
   last_obeyed: Time = 0s,
   longest_unattended: Duration = 0s,  // the longest time in which no valve obeyed an order
   targets: Targets = Targets.new(),
+  straying: Straying = Straying.new(),
   coldest: Celsius = tank.starting_temperature,
   warmest: Celsius = tank.starting_temperature,
 }
@@ -28,6 +30,7 @@ pub fn Summary.add(edit self, now: Time, event: Event) {
     :reading(reading) => {
       @coldest = min(@coldest, reading.temperature)
       @warmest = max(@warmest, reading.temperature)
+      @straying.note_beat(now, reading.temperature, @targets.in_effect.setpoint)
     }
     :end => {}
   }

@@ -33,6 +33,10 @@ for i in $(seq 0 2 719); do set -- "$@" "${i}h30m replace primary" "$((i + 1))h3
 expect_text spares '719:30:00.000  !! replace standby'
 expect_text spares 'never overheated'
 
+# A month in which one valve can't hold the target.
+"$PROGRAM" --duration 30d --every 1d '0s crash lower-valve' '1m target 10' > astray
+expect_text astray 'Astray:    over 1 °C from target 10.0 °C, 0:01:01.000 to 720:00:00.000'
+
 # Output that can't be written is an error of its own.
 if [ -w /dev/full ]; then
   code=0
