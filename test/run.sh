@@ -37,10 +37,15 @@ expect_text spares 'never overheated'
 "$PROGRAM" --duration 30d --every 1d '0s crash lower-valve' '1m target 10' > astray
 expect_text astray 'Astray:    over 1 °C from target 10.0 °C, 0:01:01.000 to 720:00:00.000'
 
-# Output that can't be written is an error of its own.
-if [ -w /dev/full ]; then
+# Output that can't be written is an error of its own, whether it's a run or the help.
+expect_lost() {
   code=0
-  "$PROGRAM" > /dev/full 2> error || code=$?
-  [ $code -eq 3 ] || { echo "expected exit code 3 for lost output, but got $code"; exit 1; }
-  expect_text error 'output was lost'
-fi
+  "$PROGRAM" "$1" 2> error || code=$?
+  [ $code -eq 3 ] || { echo "$1: expected exit code 3 for lost output, but got $code" >&2; exit 1; }
+  expect_text error 'output was lost' >&2
+}
+
+for option in --chaos --help -h; do
+  expect_lost $option >&-
+  if [ -w /dev/full ]; then expect_lost $option > /dev/full; fi
+done
