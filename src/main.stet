@@ -87,16 +87,24 @@ fn show_run(plan: Plan, detail: Detail) -> Bool {
   not summary.overheated()
 }
 
+fn show_help(lines: [LogLine]) -> u8 {
+  io.with_stdout(print => for line in lines { print("{line}\n") }) catch e { return report_lost(e) }
+  0
+}
+
+fn report_lost(e: io.Error) -> u8 { io.report(3, "failover: output was lost: {e}") }
+
 fn main() -> u8 {
-  options = cli.read<Options>("failover") catch e { return cli.report(e) }
+  options = cli.read<Options>("failover", prints_help: false) catch e {
+    return if e.reason is :help { show_help(e.help) } else { cli.report(e) }
+  }
+
   plan = options.plan() catch e {
     return io.report(2, "failover: {system.unquoted_line("'{e.line}': {e.reason}")}")
   }
 
   detail = Detail { reading_interval: options.every, shows_messages: options.messages }
-  went_well = show_run(plan, detail) catch e {
-    return io.report(3, "failover: output was lost: {e}")
-  }
+  went_well = show_run(plan, detail) catch e { return report_lost(e) }
 
   if went_well { 0 } else { 1 }
 }
