@@ -132,6 +132,11 @@ unit had saved is gone. It listens for 5 s, and then asks for the epoch after th
 heard of. It has the old unit's name and cables, so a link that was cut stays cut, and messages that
 are on their way still arrive.
 
+**Don't swap or restart the commander while the witness is down.** It carries on without the witness
+only as long as it keeps running. After that nobody can take command without a vote, so the valves
+shut, and `--duration 20m '1m crash witness' '2m replace primary'` passes 26 °C. Bring the witness back
+first, and see that it can reach a controller that reaches the valves.
+
 A spare never carries on in the old unit's epoch, since the valves would take its orders for repeats.
 Each unit has a number built in, and a vote is good for that unit alone. So `--messages` may show a
 vote that reaches a spare and doesn't put it in command.

@@ -948,3 +948,15 @@ test "a stretch astray that's a second short of 30 minutes isn't reported" with 
     expect run_command(arguments) == CommandResult { stdout: expected }
   })
 }
+
+test "with the witness down, swapping or restarting the commander overheats the beer"
+    with scenarios {
+  options = "{calm} --duration 20m '1m crash witness'"
+  action = each("replace", "restart")
+  with_tool(() => {
+    outcome = run_command("{options} '2m {action} primary'")
+    expect outcome.exit_code == 1 and outcome.stdout.ends_with("to 26.53 °C, OVERHEATED\n")
+    expect run_command("{options} '2m restart witness' '2m {action} primary'").exit_code == 0
+    expect run_command("{options} '2m {action} standby'").exit_code == 0
+  })
+}
