@@ -83,6 +83,13 @@ first. In a run with targets, the gauge spans 2 to 22 °C, and not 17 to 22.
 controller that isn't in command doesn't pass it on. Or the only unit that saved it may have been
 swapped for a spare.
 
+**A cut between the commander and the witness blocks every target,** however often you give it.
+`'1m cut primary witness' '2m target 12'` stays at 18 °C, because the primary can't get the target
+recorded, and its heartbeats keep the standby from taking over. The safe cure is to mend that link, and
+the saved target then takes effect. If you can't, restart the commander, but only while the witness is
+up, and the partner is running and can reach both it and the valves. Otherwise nobody cools the beer,
+since the restarted controller can't get a vote. If the partner missed the target, give it again.
+
 **One valve alone can only get the beer down to about 12.9 °C,** so a colder target needs both. The
 beer overheats above 22 °C whatever the target, so at 21 °C it has only about 75 s to spare if the
 cooling stops.

@@ -960,3 +960,36 @@ test "with the witness down, swapping or restarting the commander overheats the 
     expect run_command("{options} '2m {action} standby'").exit_code == 0
   })
 }
+
+const blocked_target = "{calm} --duration 20m '1m cut primary witness' '2m target 12'"
+
+test "a commander that's cut off from the witness blocks every target" with scenarios {
+  with_tool(() => {
+    output = run_command("{blocked_target} '5m target 12'").stdout
+    expect output.contains("2 given, 0 took effect, 0 overtaken, 2 unmet")
+    expect output.ends_with("17.64 to 18.32 °C, never overheated\n")
+  })
+}
+
+test "mending that link lets the target through, and so does a restart" with scenarios {
+  remedy = each("'5m mend primary witness'", "'5m restart primary'")
+  with_tool(() => {
+    output = run_command("{blocked_target} {remedy}").stdout
+    expect output.contains("1 given, 1 took effect")
+    expect output.ends_with("11.68 to 18.32 °C, never overheated\n")
+  })
+}
+
+test "that restart overheats the beer if the partner can't take over" with scenarios {
+  trouble = each(
+    "'3m crash standby'",
+    "'3m crash witness'",
+    "'3m cut standby witness'",
+    "'3m cut standby upper-valve' '3m cut standby lower-valve'",
+  )
+
+  with_tool(() => {
+    expect run_command("{blocked_target} {trouble} '5m restart primary'").exit_code == 1
+    expect run_command("{blocked_target} {trouble} '5m mend primary witness'").exit_code == 0
+  })
+}
