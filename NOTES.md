@@ -1,10 +1,7 @@
 # Notes
 
 ## Open questions about the spec
-- **May a controller have a number of its own, apart from its disk?** The ticket for spares doesn't
-  give it one, but rules 4 and 6 need it. By name alone, the witness would vote a spare the old unit's
-  epoch, and the valves would take its orders for repeats while the beer overheats. So each unit has a
-  number built in, which its requests and the witness's votes carry. It's never printed.
+None.
 
 ## Rules that must always hold
 1. A controller never takes command without the witness's vote, however long its partner has been
@@ -113,6 +110,8 @@
   0s, and then asks for the epoch after the newest that it has heard of.
 - It has the old unit's name and links. Cuts stay, and messages on their way to or from that name
   still arrive. The swap sends nothing, and its `!!` line is all that it adds to the report.
+- Each unit has a number built in, apart from its disk, which its requests and the witness's votes
+  carry. It's never printed. Rules 4 and 6 need it, or a spare could be voted the old unit's epoch.
 - The witness grants an epoch to one unit. To a spare that asks for the old unit's epoch, it sends a
   denial, as it would to the partner.
 - A vote for the old unit only tells the spare of that epoch, even if the old unit never got it.
