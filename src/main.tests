@@ -7,9 +7,9 @@ pub const calm = "--loss 0 --repeat 0 --delay 0"
 pub fn with_tool(scene: fn()) { scenarios.run(main, autostart: false, scene) }
 
 // The run prints just this, and nothing on standard error.
-pub fn expect_transcript(arguments: Str, transcript: Str) {
+pub fn expect_transcript(arguments: Str, transcript: Str, exit_code: u8 = 0) {
   with_tool(() => {
-    expect run_command(arguments) == CommandResult { stdout: transcript }
+    expect run_command(arguments) == CommandResult { exit_code, stdout: transcript }
   })
 }
 
@@ -115,6 +115,8 @@ test "a wrong command line exits with 2, and says why" with scenarios {
     )
     expect run_command("'11m crash witness'")
       == usage_error("'11m crash witness': the run ends before then, so give a longer --duration")
+    expect run_command("--duration 3m '181s crash primary'")
+      == usage_error("'181s crash primary': the run ends before then, so give a longer --duration")
     expect run_command("--loss 101") == usage_error("--loss: must be from 0 to 100 (see --help)")
     expect run_command(each("--every 0s", "--every 1.5s"))
       == usage_error("--every: must be 1s or more, in whole seconds (see --help)")

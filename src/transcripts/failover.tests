@@ -32,6 +32,59 @@ test "a failover is reported in full" with scenarios {
     """)
 }
 
+test "a commander that reaches no valve loses command" with scenarios {
+  arguments =
+    "{calm} --duration 3m --every 1m '1m cut primary upper-valve' " + "'1m cut primary lower-valve'"
+  expect_transcript(arguments, """
+    0:00:00.000  18.00 °C [####................] 0 open, nobody in command
+    0:00:00.027  -- witness grants epoch 1 to primary
+    0:00:00.035  -- primary takes command in epoch 1
+    0:01:00.000  !! cut primary upper-valve
+    0:01:00.000  !! cut primary lower-valve
+    0:01:00.000  17.74 °C [###.................] 0 open, primary in command
+    0:01:10.032  -- witness grants epoch 2 to standby
+    0:01:10.065  -- standby takes command in epoch 2
+    0:01:11.025  -- primary hears of epoch 2 and steps down
+    0:02:00.000  18.07 °C [####................] 2 open, standby in command
+    0:03:00.000  18.14 °C [#####...............] 0 open, standby in command
+
+    Faults:    2
+    Messages:  1,050 sent, 24 lost, 0 delayed, 0 repeated
+    Epochs:    2 granted
+    Orders:    336 obeyed, 0 late or repeated, 0 refused for an old epoch
+    Gap:       at most 12.0 s with no order obeyed
+    Beer:      17.64 to 18.32 °C, never overheated
+
+    """)
+}
+
+test "a witness that keeps restarting holds off the takeover" with scenarios {
+  arguments = "{calm} --duration 2m --every 1m '1m crash primary' '62s restart witness' "
+    + "'66s restart witness' '70s restart witness' '74s restart witness'"
+  expect_transcript(arguments, """
+    0:00:00.000  18.00 °C [####................] 0 open, nobody in command
+    0:00:00.027  -- witness grants epoch 1 to primary
+    0:00:00.035  -- primary takes command in epoch 1
+    0:01:00.000  !! crash primary
+    0:01:00.000  17.74 °C [###.................] 0 open, nobody in command
+    0:01:02.000  !! restart witness
+    0:01:06.000  !! restart witness
+    0:01:10.000  !! restart witness
+    0:01:14.000  !! restart witness
+    0:01:19.014  -- witness grants epoch 2 to standby
+    0:01:19.057  -- standby takes command in epoch 2
+    0:02:00.000  18.07 °C [####................] 2 open, standby in command
+
+    Faults:    5
+    Messages:  630 sent, 0 lost, 0 delayed, 0 repeated
+    Epochs:    2 granted
+    Orders:    198 obeyed, 0 late or repeated, 0 refused for an old epoch
+    Gap:       at most 21.0 s with no order obeyed
+    Beer:      17.65 to 18.32 °C, never overheated
+
+    """)
+}
+
 test "a renewal from an older epoch gets a denial" with scenarios {
   arguments = "{calm} --duration 15s --messages '1.5s isolate primary' '7.5s crash standby' "
     + "'7.5s mend primary witness' '7.5s mend primary upper-valve'"

@@ -198,3 +198,66 @@ test "a target that only the old unit had saved goes with it" with scenarios {
 
     """)
 }
+
+test "a swap while the witness is down leaves nobody in command" with scenarios {
+  arguments = "{calm} --duration 20m --every 5m '1m crash witness' '2m replace primary'"
+  expect_transcript(
+    arguments,
+    """
+      0:00:00.000  18.00 °C [####................] 0 open, nobody in command
+      0:00:00.027  -- witness grants epoch 1 to primary
+      0:00:00.035  -- primary takes command in epoch 1
+      0:01:00.000  !! crash witness
+      0:02:00.000  !! replace primary
+      0:05:00.000  18.88 °C [########............] 0 open, nobody in command
+      0:10:00.000  21.82 °C [###################.] 0 open, nobody in command
+      0:15:00.000  24.35 °C [####################] 0 open, nobody in command
+      0:20:00.000  26.53 °C [####################] 0 open, nobody in command
+
+      Faults:    2
+      Messages:  2,868 sent, 0 lost, 0 delayed, 0 repeated
+      Epochs:    1 granted
+      Orders:    238 obeyed, 0 late or repeated, 0 refused for an old epoch
+      Gap:       at most 1081.0 s with no order obeyed
+      Beer:      17.23 to 26.53 °C, OVERHEATED
+
+      """,
+    exit_code: 1,
+  )
+}
+
+test "a swap can set off a target that had long been unmet" with scenarios {
+  arguments = "{calm} --duration 80m --every 20m '1m crash primary' '61s target 10' "
+    + "'61s crash standby' '62s restart primary' '2m restart standby' "
+    + "'1h replace primary'"
+  expect_transcript(arguments, """
+    0:00:00.000  18.00 °C [################....] 0 open, nobody in command, target 18.0 °C
+    0:00:00.027  -- witness grants epoch 1 to primary
+    0:00:00.035  -- primary takes command in epoch 1
+    0:01:00.000  !! crash primary
+    0:01:01.000  !! target 10.0 °C
+    0:01:01.000  !! crash standby
+    0:01:02.000  !! restart primary
+    0:01:07.007  -- witness grants epoch 2 to primary
+    0:01:07.042  -- primary takes command in epoch 2
+    0:02:00.000  !! restart standby
+    0:20:00.000  18.25 °C [################....] 2 open, primary in command, target 18.0 °C
+    0:40:00.000  17.75 °C [################....] 0 open, primary in command, target 18.0 °C
+    1:00:00.000  !! replace primary
+    1:00:00.000  18.09 °C [################....] 0 open, nobody in command, target 18.0 °C
+    1:00:05.010  -- witness grants epoch 3 to standby
+    1:00:05.046  -- standby takes command in epoch 3
+    1:00:06.027  -- witness records target 10.0 °C
+    1:00:06.034  -- standby steers to 10.0 °C
+    1:20:00.000  10.10 °C [########............] 0 open, standby in command, target 10.0 °C
+
+    Faults:    5
+    Messages:  28,725 sent, 0 lost, 0 delayed, 0 repeated
+    Epochs:    3 granted
+    Orders:    9,570 obeyed, 0 late or repeated, 0 refused for an old epoch
+    Gap:       at most 9.1 s with no order obeyed
+    Targets:   1 given, 1 took effect, 0 overtaken, 0 unmet, longest wait 3545.1 s
+    Beer:      9.69 to 18.32 °C, never overheated
+
+    """)
+}

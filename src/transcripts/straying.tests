@@ -95,3 +95,28 @@ test "a stretch astray that's a second short of 30 minutes isn't reported" with 
 
     """)
 }
+
+test "a stretch astray of exactly 30 minutes is reported" with scenarios {
+  arguments = "{calm} --duration 32m1s --every 16m '1m cut primary lower-valve' '2m target 10'"
+  expect_transcript(arguments, """
+    0:00:00.000  18.00 °C [################....] 0 open, nobody in command, target 18.0 °C
+    0:00:00.027  -- witness grants epoch 1 to primary
+    0:00:00.035  -- primary takes command in epoch 1
+    0:01:00.000  !! cut primary lower-valve
+    0:02:00.000  !! target 10.0 °C
+    0:02:00.002  -- witness records target 10.0 °C
+    0:02:00.009  -- primary steers to 10.0 °C
+    0:16:00.000  14.09 °C [############........] 1 open, primary in command, target 10.0 °C
+    0:32:00.000  13.09 °C [###########.........] 1 open, primary in command, target 10.0 °C
+
+    Faults:    1
+    Messages:  9,666 sent, 1,861 lost, 0 delayed, 0 repeated
+    Epochs:    1 granted
+    Orders:    1,979 obeyed, 0 late or repeated, 0 refused for an old epoch
+    Gap:       at most 1.1 s with no order obeyed
+    Targets:   1 given, 1 took effect, 0 overtaken, 0 unmet, longest wait 0.1 s
+    Astray:    over 1 °C from target 10.0 °C, 0:02:01.000 to 0:32:01.000
+    Beer:      13.09 to 18.32 °C, never overheated
+
+    """)
+}

@@ -128,6 +128,33 @@ test "targets wait for the witness, and the newer overtakes the older" with scen
     """)
 }
 
+test "a target waits until the commander's link to the witness is mended" with scenarios {
+  arguments = "{calm} --duration 15m --every 5m '1m cut primary witness' '2m target 12' "
+    + "'5m mend primary witness'"
+  expect_transcript(arguments, """
+    0:00:00.000  18.00 °C [################....] 0 open, nobody in command, target 18.0 °C
+    0:00:00.027  -- witness grants epoch 1 to primary
+    0:00:00.035  -- primary takes command in epoch 1
+    0:01:00.000  !! cut primary witness
+    0:02:00.000  !! target 12.0 °C
+    0:05:00.000  !! mend primary witness
+    0:05:00.000  17.74 °C [################....] 2 open, primary in command, target 18.0 °C
+    0:05:00.023  -- witness records target 12.0 °C
+    0:05:00.053  -- primary steers to 12.0 °C
+    0:10:00.000  12.15 °C [##########..........] 2 open, primary in command, target 12.0 °C
+    0:15:00.000  12.26 °C [##########..........] 2 open, primary in command, target 12.0 °C
+
+    Faults:    2
+    Messages:  5,401 sent, 240 lost, 0 delayed, 0 repeated
+    Epochs:    1 granted
+    Orders:    1,798 obeyed, 0 late or repeated, 0 refused for an old epoch
+    Gap:       at most 1.1 s with no order obeyed
+    Targets:   1 given, 1 took effect, 0 overtaken, 0 unmet, longest wait 180.1 s
+    Beer:      11.68 to 18.32 °C, never overheated
+
+    """)
+}
+
 test "a saved target outlives a crash, and a missed one is unmet" with scenarios {
   arguments = "{calm} --duration 3m --every 1m '1m target 19' '1m crash primary' "
     + "'1m crash standby' '70s target 15' '80s restart primary'"
@@ -193,6 +220,51 @@ test "a replaced commander's target doesn't count" with scenarios {
     Gap:       at most 7.0 s with no order obeyed
     Targets:   2 given, 2 took effect, 0 overtaken, 0 unmet, longest wait 0.1 s
     Beer:      16.67 to 18.32 °C, never overheated
+
+    """)
+}
+
+test "a target is kept through the failovers of --chaos" with scenarios {
+  arguments = "--chaos --seed 7 --duration 4m --every 1m '1m target 16'"
+  expect_transcript(arguments, """
+    0:00:00.000  18.00 °C [################....] 0 open, nobody in command, target 18.0 °C
+    0:00:00.014  -- witness grants epoch 1 to primary
+    0:00:00.058  -- primary takes command in epoch 1
+    0:00:43.535  !! crash standby
+    0:01:00.000  !! target 16.0 °C
+    0:01:00.000  17.74 °C [################....] 0 open, primary in command, target 18.0 °C
+    0:01:01.032  -- witness records target 16.0 °C
+    0:01:01.033  -- primary steers to 16.0 °C
+    0:01:09.341  !! restart standby
+    0:01:42.540  !! crash upper-valve
+    0:02:00.000  16.59 °C [###############.....] 1 open, primary in command, target 16.0 °C
+    0:02:07.687  !! cut standby witness
+    0:02:17.861  !! restart upper-valve
+    0:02:40.434  !! mend standby witness
+    0:02:54.939  !! cut primary lower-valve
+    0:03:00.000  15.73 °C [##############......] 0 open, primary in command, target 16.0 °C
+    0:03:07.389  !! mend primary lower-valve
+    0:03:13.478  !! isolate primary
+    0:03:19.029  -- witness grants epoch 2 to standby
+    0:03:19.057  -- standby takes command in epoch 2
+    0:03:19.057  -- standby steers to 16.0 °C
+    0:03:20.912  !! crash standby
+    0:03:23.614  !! rejoin primary
+    0:03:24.049  -- upper-valve refuses primary's order from epoch 1
+    0:03:24.087  -- primary hears of epoch 2 and steps down
+    0:03:31.016  -- witness grants epoch 3 to primary
+    0:03:31.043  -- primary takes command in epoch 3
+    0:03:31.043  -- primary steers to 16.0 °C
+    0:03:37.689  !! isolate primary
+    0:04:00.000  16.45 °C [##############......] 0 open, primary in command, target 16.0 °C
+
+    Faults:    12
+    Messages:  1,251 sent, 156 lost, 59 delayed, 49 repeated
+    Epochs:    3 granted
+    Orders:    322 obeyed, 31 late or repeated, 1 refused for an old epoch
+    Gap:       at most 23.0 s with no order obeyed
+    Targets:   1 given, 1 took effect, 0 overtaken, 0 unmet, longest wait 1.1 s
+    Beer:      15.66 to 18.32 °C, never overheated
 
     """)
 }
