@@ -2,26 +2,34 @@ const warm = 19.0
 const cold = 17.0
 
 // Delivers every message, along with the replies.
-fn Cluster.settle(edit self, now: Time) -> List<Effect> {
+pub fn settle(edit cluster: Cluster, now: Time) -> List<Effect> {
   var effects = List<Effect>()
-  while @network.next_arrival() is not none {
-    if @deliver(now)?.effect is some(effect) { effects.push(effect) }
+  while cluster.network.next_arrival() is not none {
+    if cluster.deliver(now)?.effect is some(effect) { effects.push(effect) }
   }
 
   effects
 }
 
-fn Cluster.beat(edit self, id: ControllerId, temperature: Celsius, now: Time) -> List<Effect> {
-  @tick_controller(id, temperature, now)
-  @settle(now)
+// Runs one controller's beat, and settles the network.
+pub fn play_beat(
+  edit cluster: Cluster,
+  id: ControllerId,
+  temperature: Celsius,
+  now: Time,
+) -> List<Effect> {
+  cluster.tick_controller(id, temperature, now)
+  settle(edit cluster, now)
 }
+
+pub fn calm_network(edit cluster: Cluster) -> Time? { network.calm(edit cluster.network) }
 
 // The primary has epoch 1, and opened both valves at 1 s.
 fn cooling_cluster() -> Cluster {
   var cluster = Cluster.new(Conditions {}, random.new(1))
-  expect cluster.beat(:primary, warm, 0s)
+  expect play_beat(edit cluster, :primary, warm, 0s)
     == [:granted(:primary, 1), :took_command(:primary, 1, starting_target)]
-  _ = cluster.beat(:primary, warm, 1s)
+  _ = play_beat(edit cluster, :primary, warm, 1s)
   expect cluster.valves.all(valve => valve.position == :open)
   cluster
 }
@@ -29,10 +37,10 @@ fn cooling_cluster() -> Cluster {
 test "the standby takes over from a dead primary" {
   var cluster = cooling_cluster()
   cluster.crash(:controller(:primary), 2s)
-  expect cluster.beat(:primary, warm, 1m) == []
-  expect cluster.beat(:standby, cold, 1m)
+  expect play_beat(edit cluster, :primary, warm, 1m) == []
+  expect play_beat(edit cluster, :standby, cold, 1m)
     == [:granted(:standby, 2), :took_command(:standby, 2, starting_target)]
-  _ = cluster.beat(:standby, cold, 61s)
+  _ = play_beat(edit cluster, :standby, cold, 61s)
   expect cluster.valves.all(valve => valve.position == :shut)
 }
 
@@ -40,14 +48,14 @@ test "it doesn't take over while the witness is down" {
   var cluster = cooling_cluster()
   cluster.crash(:controller(:primary), 2s)
   cluster.crash(:witness, 2s)
-  expect cluster.beat(:standby, cold, 1000h) == []
+  expect play_beat(edit cluster, :standby, cold, 1000h) == []
 }
 
 test "when both ask at once, just one gets the epoch" (seed: Int) {
   var cluster = Cluster.new(Conditions { repeat: 50 }, random.new(seed))
   cluster.tick_controller(:primary, warm, 5s)
   cluster.tick_controller(:standby, warm, 5s)
-  effects = cluster.settle(5s)
+  effects = settle(edit cluster, 5s)
   winner = cluster.witness.term.holder?.id else panic("nobody got a vote")
   expect effects == [:granted(winner, 1), :took_command(winner, 1, starting_target)]
 }
@@ -55,13 +63,13 @@ test "when both ask at once, just one gets the epoch" (seed: Int) {
 test "a replaced primary is refused and steps down, even if all the others restart" {
   var cluster = cooling_cluster()
   cluster.cut(:controller(:primary), :controller(:standby))
-  _ = cluster.beat(:standby, cold, 1m)
-  _ = cluster.beat(:standby, cold, 61s)
+  _ = play_beat(edit cluster, :standby, cold, 1m)
+  _ = play_beat(edit cluster, :standby, cold, 61s)
   for node in protocol.nodes {
     if node != :controller(:primary) { cluster.restart(node, 62s) }
   }
 
-  effects = cluster.beat(:primary, warm, 63s)
+  effects = play_beat(edit cluster, :primary, warm, 63s)
   for to in ValveId.all {
     order = Order {
       from: :primary,
@@ -84,14 +92,15 @@ test "a confirmed target outlives its commander, though the standby missed it" {
   var cluster = cooling_cluster()
   cluster.crash(:controller(:standby), 2s)
   expect cluster.give_target(12.5)
-  effects = cluster.beat(:primary, cold, 2s).filter(effect => effect is not :judged(_, _))
+  effects =
+    play_beat(edit cluster, :primary, cold, 2s).filter(effect => effect is not :judged(_, _))
   expect effects == [:recorded(cold_spell), :steered(:primary, cold_spell)]
 
   cluster.crash(:controller(:primary), 3s)
   cluster.restart(:controller(:standby), 3s)
   cluster.restart(:witness, 3s)
   expect cluster.controller(:standby).saved_target == starting_target
-  expect cluster.beat(:standby, cold, 1m)
+  expect play_beat(edit cluster, :standby, cold, 1m)
     == [:granted(:standby, 2), :took_command(:standby, 2, cold_spell)]
 }
 
@@ -100,7 +109,7 @@ test "a renewal that's late still has its target recorded, but is no sign of lif
   expect cluster.give_target(12.5)
   late: Message = :renewal(:primary, Stamp { epoch: 1, beat: 1 }, cold_spell)
   cluster.network.send(late, 3s)
-  expect cluster.settle(3s) == [:recorded(cold_spell), :steered(:primary, cold_spell)]
+  expect settle(edit cluster, 3s) == [:recorded(cold_spell), :steered(:primary, cold_spell)]
   expect cluster.witness.protected_until == 6s
 }
 
@@ -110,13 +119,13 @@ test "a replaced commander is told to step down, and not of its successor's targ
     cluster.cut(:controller(:primary), other)
   }
 
-  _ = cluster.beat(:standby, cold, 1m)
+  _ = play_beat(edit cluster, :standby, cold, 1m)
   expect cluster.give_target(12.5)
   if each(false, true) {
-    expect cluster.beat(:standby, cold, 61s).has(:steered(:standby, cold_spell))
+    expect play_beat(edit cluster, :standby, cold, 61s).has(:steered(:standby, cold_spell))
   }
 
-  expect cluster.beat(:primary, cold, 62s) == [:stepped_down(:primary, 2)]
+  expect play_beat(edit cluster, :primary, cold, 62s) == [:stepped_down(:primary, 2)]
   expect cluster.controller(:primary).steered_target() is none
 }
 
@@ -135,7 +144,7 @@ test "each old renewal gets one denial, unless its name has the newest epoch, an
   expect cluster.give_target(12.5)
   cluster.restart(:controller(:primary), 2s)
   holder = each(ControllerId.all)
-  expect cluster.beat(holder, cold, 1m).has(:granted(holder, 2))
+  expect play_beat(edit cluster, holder, cold, 1m).has(:granted(holder, 2))
   if each(false, true) { cluster.replace(:primary, 1m) }
   if each(false, true) { cluster.restart(:witness, 1m) }
 
@@ -150,9 +159,9 @@ test "each old renewal gets one denial, unless its name has the newest epoch, an
 test "a late denial doesn't unseat the newest epoch's commander" {
   var cluster = cooling_cluster()
   cluster.restart(:controller(:primary), 2s)
-  _ = cluster.beat(:primary, cold, 1m)
+  _ = play_beat(edit cluster, :primary, cold, 1m)
   cluster.network.send(:denial(:primary, each(1, 2)), 61s)
-  expect cluster.settle(61s) == [] and cluster.controller(:primary).is_in_command()
+  expect settle(edit cluster, 61s) == [] and cluster.controller(:primary).is_in_command()
 }
 
 test "a target is missed just when both controllers are down" {
@@ -186,11 +195,13 @@ test "a swap changes no other node and no link, and sends nothing" {
 test "a spare is denied the old unit's epoch, and the valves obey it in the next" {
   var cluster = cooling_cluster()
   for _ in 0..each(1, 2) { cluster.replace(:primary, 2s) }
-  expect cluster.beat(:primary, cold, 6999ms) == [] and cluster.controller(:primary).epoch == 0
-  expect cluster.beat(:primary, cold, 7s) == [] and cluster.controller(:primary).epoch == 1
-  expect cluster.beat(:primary, cold, 8s)
+  expect play_beat(edit cluster, :primary, cold, 6999ms) == []
+    and cluster.controller(:primary).epoch == 0
+  expect play_beat(edit cluster, :primary, cold, 7s) == []
+    and cluster.controller(:primary).epoch == 1
+  expect play_beat(edit cluster, :primary, cold, 8s)
     == [:granted(:primary, 2), :took_command(:primary, 2, starting_target)]
-  _ = cluster.beat(:primary, cold, 9s)
+  _ = play_beat(edit cluster, :primary, cold, 9s)
   expect cluster.valves.all(valve => valve.position == :shut)
 }
 
@@ -198,7 +209,7 @@ test "a late copy of the old unit's vote doesn't put a spare in command" {
   var cluster = cooling_cluster()
   cluster.network.send(:vote(cluster.controller(:primary).unit(), 1, starting_target), 2s)
   cluster.replace(:primary, 2s)
-  expect cluster.settle(2s) == [] and cluster.controller(:primary).epoch == 1
+  expect settle(edit cluster, 2s) == [] and cluster.controller(:primary).epoch == 1
 }
 
 test "the old unit's late request can win an epoch, which its spare doesn't get" {
@@ -206,8 +217,8 @@ test "the old unit's late request can win an epoch, which its spare doesn't get"
   cluster.crash(:controller(:primary), 2s)
   cluster.tick_controller(:standby, cold, 1m)
   cluster.replace(:standby, 1m)
-  expect cluster.settle(1m) == [:granted(:standby, 2)]
-  expect cluster.beat(:standby, cold, 65s)
+  expect settle(edit cluster, 1m) == [:granted(:standby, 2)]
+  expect play_beat(edit cluster, :standby, cold, 65s)
     == [:granted(:standby, 3), :took_command(:standby, 3, starting_target)]
 }
 
@@ -217,11 +228,9 @@ test "a target goes with the old unit, unless its renewal is already on its way"
   is_on_its_way = each(false, true)
   if is_on_its_way { cluster.tick_controller(:primary, cold, 2s) }
   cluster.replace(:primary, 2s)
-  _ = cluster.settle(2s)
-  for second in 7..=10 { _ = cluster.beat(:primary, cold, 1s * second) }
+  _ = settle(edit cluster, 2s)
+  for second in 7..=10 { _ = play_beat(edit cluster, :primary, cold, 1s * second) }
 
   kept = if is_on_its_way { cold_spell } else { starting_target }
   expect cluster.witness.record == kept and cluster.controller(:primary).steered_target() == kept
 }
-
-pub fn calm_network(edit cluster: Cluster) -> Time? { network.calm(edit cluster.network) }

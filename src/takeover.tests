@@ -1,37 +1,30 @@
 import random
+import ./cluster { play_beat }
 import ./network { Conditions }
 
 const warm = 19.0
-
-fn settle(edit cluster: Cluster, now: Time) {
-  while cluster.network.next_arrival() is not none { _ = cluster.deliver(now) }
-}
-
-fn beat(edit cluster: Cluster, id: ControllerId, now: Time) {
-  cluster.tick_controller(id, 17.0, now)
-  settle(edit cluster, now)
-}
+const cold = 17.0
 
 // The primary still thinks that epoch 1 is current, but the standby died with epoch 3. The primary
 // may have fallen silent for want of an answer, and the valves may have seen epoch 2.
 fn stale_start(is_silent: Bool, do_valves_know: Bool) -> Cluster {
   var cluster = Cluster.new(Conditions { repeat: 50 }, random.new(1))
-  beat(edit cluster, :primary, 0s)
+  _ = play_beat(edit cluster, :primary, cold, 0s)
   cluster.cut(:controller(:primary), :controller(:standby))
   if is_silent {
     for id in ValveId.all { cluster.crash(:valve(id), 1s) }
-    for second in 1..=5 { beat(edit cluster, :primary, 1s * second) }
+    for second in 1..=5 { _ = play_beat(edit cluster, :primary, cold, 1s * second) }
     for id in ValveId.all { cluster.restart(:valve(id), 6s) }
   }
 
   for second in 10..=12 {
     if do_valves_know or cluster.controller(:standby).epoch < 2 {
-      beat(edit cluster, :standby, 1s * second)
+      _ = play_beat(edit cluster, :standby, cold, 1s * second)
     }
   }
 
   cluster.restart(:controller(:standby), 13s)
-  beat(edit cluster, :standby, 20s)
+  _ = play_beat(edit cluster, :standby, cold, 20s)
   cluster.crash(:controller(:standby), 21s)
   cluster
 }
