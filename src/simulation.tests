@@ -1,55 +1,12 @@
-import ./cluster { Effect }
 import ./network { Percent }
-import ./protocol { Epoch, Target, Unit, ValveId, starting_target }
+import ./protocol { Target, ValveId }
 import ./takeover
-
-const primary: Node = :controller(:primary)
-const standby: Node = :controller(:standby)
-const rough = Conditions { loss: 20, repeat: 20, delay: 10, max_delay: 10s }
-
-type Trace { events: List<(Time, Event)> }
-
-fn trace_of(plan: Plan) -> Trace {
-  var events = List<(Time, Event)>()
-  _ = run(plan, (now, event) => events.push((now, event)))
-  Trace { events }
+import ./testing/checkers { expect_safe, expect_spares_start_afresh, expect_targets_kept }
+import ./testing/schedules {
+  after_unheard_takeover, chaos_until, end_of, killing, primary, rough, spaced, spaced_actions,
+  standby,
 }
-
-fn ten_minutes_with(faults: [(Time, Fault)]) -> Trace {
-  trace_of(Plan {
-    duration: 10m,
-    faults: faults.map(((at, fault)) => Scheduled { at, action: :fault(fault) }),
-  })
-}
-
-fn Trace.effects(self) -> List<(Time, Effect)> {
-  @events.filter_map(((at, event)) => {
-    :delivery(delivery) = event else return none
-    (at, try delivery.effect)
-  })
-}
-
-fn Trace.readings(self) -> List<Reading> {
-  @events.filter_map(((_, event)) => if event is :reading(reading) { reading } else { none })
-}
-
-// Who took command of which epoch, in order.
-fn Trace.terms(self) -> List<(ControllerId, Epoch)> {
-  @effects().filter_map(((_, effect)) => {
-    if effect is :took_command(id, epoch, _) { (id, epoch) } else { none }
-  })
-}
-
-// When the witness granted each epoch, to the second.
-fn Trace.grant_seconds(self) -> List<Int> {
-  @effects().filter_map(((at, effect)) => {
-    if effect is :granted(_, _) { at.seconds() } else { none }
-  })
-}
-
-fn Trace.holds_temperature(self) -> Bool {
-  @readings().all(reading => 17.2 <= reading.temperature <= 18.8)
-}
+import ./testing/traces { Trace, ten_minutes_with, trace_of }
 
 test "with no faults, the primary holds the temperature in a single epoch" {
   trace = ten_minutes_with([])
@@ -183,47 +140,6 @@ test "a run repeats exactly, and another seed gives another run" {
   expect trace_of(plan) != trace_of(Plan { ..plan, seed: 0 })
 }
 
-// Checks the spec's three rules from the messages alone, without looking inside any node, and that
-// time never runs backward.
-fn Trace.expect_safe(self) {
-  expect @events.map(((at, _)) => at).is_sorted()
-
-  var voted = Map<Epoch, Unit>(), newest_seen = Map<ValveId, Epoch>(), last_granted = 0
-  for (_, event) in @events {
-    :delivery(Delivery { message, effect }) = event else continue
-    if effect is some(:granted(_, epoch)) {
-      expect epoch > last_granted
-      last_granted = epoch
-    }
-
-    if message is :vote(to, epoch, _) { expect voted.get_or_insert(epoch, to) == to }
-    if effect is some(:took_command(id, epoch, _)) { expect voted.get(epoch)?.id == id }
-    if message is :order(order) {
-      expect voted.get(order.stamp.epoch)?.id == order.from
-      edit seen = newest_seen.get_or_insert(order.to, 0)
-      expect (effect == :judged(order, :refused)) == (order.stamp.epoch < seen)
-      seen = max(seen, order.stamp.epoch)
-    }
-  }
-}
-
-// Spaces the faults out, each up to 25.5 seconds after the last.
-fn spaced(steps: [(u8, Fault)]) -> List<Scheduled> {
-  spaced_actions(steps.map(((tenths, fault)) => (tenths, Action.fault(fault))))
-}
-
-fn spaced_actions(steps: [(u8, Action)]) -> List<Scheduled> {
-  var at = 0s, schedule = List<Scheduled>()
-  for (tenths, action) in steps {
-    at += 100ms * Int(tenths)
-    schedule.push(Scheduled { at, action })
-  }
-
-  schedule
-}
-
-fn end_of(schedule: [Scheduled]) -> Time { schedule.last()?.at else 0s }
-
 test "no faults and no network can break the voting rules" (
   seed: Int,
   steps: List<(u8, Fault)>,
@@ -234,14 +150,14 @@ test "no faults and no network can break the voting rules" (
 ) {
   conditions = Conditions { loss, repeat, delay, max_delay: 1s * Int(max_delay_seconds) }
   schedule = spaced(steps)
-  trace_of(Plan { seed, duration: end_of(schedule) + 1m, conditions, faults: schedule })
-    .expect_safe()
+  trace = trace_of(Plan { seed, duration: end_of(schedule) + 1m, conditions, faults: schedule })
+  expect_safe(trace)
 }
 
 test "an hour of chaos keeps the rules, and the beer cool" {
   seed = each(1..=20)
   trace = trace_of(Plan { seed, duration: 1h, conditions: rough, faults: faults.chaos(seed, 1h) })
-  trace.expect_safe()
+  expect_safe(trace)
   expect trace.readings().all(reading => reading.temperature <= tank.overheats_above)
 
   // The run has to be eventful, or the rules would hold trivially.
@@ -249,48 +165,10 @@ test "an hour of chaos keeps the rules, and the beer cool" {
   expect trace.effects().any(((_, effect)) => effect is :judged(_, :refused))
 }
 
-fn Trace.both_valves_obey(self, from: ControllerId, since: Time) -> Bool {
-  effects = @effects()
-  ValveId.all.all(to => effects.any(((at, effect)) => {
-    at >= since and effect is :judged(order, :obeyed) and order.from == from and order.to == to
-  }))
-}
-
-// Follows the schedule, and then kills one controller and repairs all the rest. Nodes that are
-// running are left as they are.
-fn killing(victim: ControllerId, at: Time, schedule: [Scheduled]) -> List<Scheduled> {
-  var ending = List<Fault>()
-  for node in protocol.nodes {
-    last = schedule.last_where(step => match step.action {
-      :fault(:crash(other) | :restart(other)) => other == node
-      :fault(:replace(id)) => node == :controller(id)
-      else => false
-    })
-
-    if last?.action == :fault(:crash(node)) { ending.push(:restart(node)) }
-    ending.push(:rejoin(node))
-  }
-
-  ending.push(:crash(:controller(victim)))
-  schedule + ending.map(fault => Scheduled { at, action: :fault(fault) })
-}
-
-fn Trace.until(self, end: Time) -> Trace {
-  Trace { events: @events.filter(((at, _)) => at <= end) }
-}
-
-fn Trace.since(self, start: Time) -> Trace {
-  Trace { events: @events.filter(((at, _)) => at >= start) }
-}
-
 // The controller is alone in command throughout, in one epoch.
 fn Trace.expect_reign_of(self, id: ControllerId) {
   expect @readings().size >= 60 and @readings().all(reading => reading.in_command == [id])
   expect @effects().all(((_, effect)) => effect is :judged(_, _))
-}
-
-fn Trace.warmest(self) -> Celsius {
-  @readings().map(reading => reading.temperature).max() else panic("no readings")
 }
 
 // The survivor has taken over for good by `settled`, on a network that then loses nothing.
@@ -374,7 +252,7 @@ fn takeover_among_old_messages(plan: Plan, victim: ControllerId) -> Trace {
   settled = (cluster.calm_network(edit world.cluster) else dies) + 10s
   world.run_until((settled + 10m).round_up(1s), edit trace)
 
-  trace.expect_safe()
+  expect_safe(trace)
   trace.expect_takeover(victim.partner(), dies, settled)
   trace.since(dies)
 }
@@ -421,10 +299,6 @@ test "the beer stays cool though late messages win an epoch or unseat the surviv
   expect late_grants >= 3 and late_orders >= 3 and unseatings >= 3
 }
 
-fn chaos_until(seed: Int, end: Time) -> List<Scheduled> {
-  faults.chaos(seed, end).filter(step => step.at < end).sorted_by(step => step.at)
-}
-
 test "after chaos on a rough network, the standby takes over within a minute, and for good" {
   seed = each(1..=200)
   trace = trace_of(Plan {
@@ -439,54 +313,6 @@ test "after chaos on a rough network, the standby takes over within a minute, an
   expect trace.warmest() <= tank.overheats_above and trace.since(7m).holds_temperature()
 }
 
-// Each time that a controller began to steer to a target.
-fn Trace.steerings(self) -> List<(Time, ControllerId, Target)> {
-  @effects().filter_map(((at, effect)) => {
-    if effect is :took_command(id, _, target) | :steered(id, target) {
-      (at, id, target)
-    } else {
-      none
-    }
-  })
-}
-
-// Checks that no target is made up or undone, without looking inside any node.
-fn Trace.expect_targets_kept(self) {
-  var given = List<Target>(), recorded: List<Target> = [starting_target]
-  var epochs = Map<ControllerId, Epoch>(), steered = Map<Epoch, List<Target>>()
-  var last_obeyed = Map<ValveId, Int>()
-  for (_, event) in @events {
-    if event is :target(setpoint, _) { given.push(Target { serial: given.size + 1, setpoint }) }
-    :delivery(Delivery { effect: some(effect), .. }) = event else continue
-    if effect is :took_command(id, epoch, _) { epochs[id] = epoch }
-    match effect {
-      :recorded(target) => {
-        expect given.has(target) and recorded.all(earlier => earlier.serial < target.serial)
-        recorded.push(target)
-      }
-      :took_command(id, _, target) | :steered(id, target) => {
-        expect recorded.has(target)
-        epoch = epochs.get(id) else panic("it steers without having taken command")
-        for other, targets in steered {
-          if other <= epoch {
-            expect targets.all(earlier => earlier.serial <= target.serial)
-          }
-
-          if other > epoch { expect targets.all(later => later.serial >= target.serial) }
-        }
-
-        steered.get_or_insert(epoch, []).push(target)
-      }
-      :judged(order, :obeyed) => {
-        expect steered.get(order.stamp.epoch) is some(targets) and targets.has(order.target)
-        expect order.target.serial >= (last_obeyed.get(order.to) else 0)
-        last_obeyed[order.to] = order.target.serial
-      }
-      else => {}
-    }
-  }
-}
-
 test "no faults and no network can undo a target, or make one up" (
   seed: Int,
   steps: List<(u8, Action)>,
@@ -498,9 +324,9 @@ test "no faults and no network can undo a target, or make one up" (
   conditions = Conditions { loss, repeat, delay, max_delay: 1s * Int(max_delay_seconds) }
   schedule = spaced_actions(steps)
   trace = trace_of(Plan { seed, duration: end_of(schedule) + 1m, conditions, faults: schedule })
-  trace.expect_safe()
-  trace.expect_targets_kept()
-  trace.expect_spares_start_afresh()
+  expect_safe(trace)
+  expect_targets_kept(trace)
+  expect_spares_start_afresh(trace)
 }
 
 test "targets hold through chaos, though late messages bring old ones back to a controller" {
@@ -519,8 +345,8 @@ test "targets hold through chaos, though late messages bring old ones back to a 
       faults: changes + faults.chaos(seed, 20m),
     })
 
-    trace.expect_safe()
-    trace.expect_targets_kept()
+    expect_safe(trace)
+    expect_targets_kept(trace)
 
     var newest = 0
     for (_, _, target) in trace.steerings() {
@@ -602,30 +428,6 @@ test "a takeover keeps any target, and the beer settles there without overheatin
     .all(reading => (reading.temperature - F64(wanted)).abs() <= 0.4)
 }
 
-// When a unit was fitted: how many targets had been given, and the newest epoch.
-data Fitted { targets: Int = 0, epoch: Epoch = 0 }
-
-// Checks that no spare commands an epoch from before its time, or offers a target from then,
-// without looking inside any node.
-fn Trace.expect_spares_start_afresh(self) {
-  var so_far = Fitted {}, fitted = [Fitted {}; 2], commanders = Map<Epoch, Fitted>()
-  for (_, event) in @events {
-    if event is :target(_, _) { so_far.targets += 1 }
-    if event is :fault(:replace(id)) { fitted[Int(id)] = so_far }
-    :delivery(Delivery { message, effect }) = event else continue
-    if effect is some(:granted(_, epoch)) { so_far.epoch = epoch }
-    if effect is some(:took_command(id, epoch, _)) {
-      expect epoch > fitted[Int(id)].epoch and not commanders.has(epoch)
-      commanders[epoch] = fitted[Int(id)]
-    }
-
-    // A late renewal may be from an earlier unit, which its epoch tells.
-    if message is :renewal(_, stamp, some(target)) {
-      expect commanders.get(stamp.epoch) is some(sender) and target.serial > sender.targets
-    }
-  }
-}
-
 test "the rules hold through many swaps, though late messages are meant for the old units" {
   slow = Conditions { loss: 10, repeat: 50, delay: 60, max_delay: 40s }
   changes =
@@ -641,9 +443,9 @@ test "the rules hold through many swaps, though late messages are meant for the 
 
     schedule = changes + swaps + faults.chaos(seed, 10m)
     trace = trace_of(Plan { seed, duration: 10m, conditions: slow, faults: schedule })
-    trace.expect_safe()
-    trace.expect_targets_kept()
-    trace.expect_spares_start_afresh()
+    expect_safe(trace)
+    expect_targets_kept(trace)
+    expect_spares_start_afresh(trace)
 
     var numbers = [0, 0]
     for (_, event) in trace.events {
@@ -697,18 +499,6 @@ test "a spare listens for 5 seconds from the moment it's fitted, even as the fir
   trace =
     ten_minutes_with([(0s, :crash(standby)), (0s, :crash(primary)), (fitted, :replace(:primary))])
   expect trace.terms() == [(:primary, 1)] and trace.grant_seconds() == [granted]
-}
-
-// Follows the steps after a start that they would seldom hit on. The primary has been replaced, and
-// a target has taken effect, but neither it nor a valve has heard so.
-fn after_unheard_takeover(steps: [(u8, Action)]) -> List<Scheduled> {
-  opening: List<(u8, Action)> = [
-    (100, :fault(:isolate(primary))),
-    (0, :fault(:cut(standby, :valve(:upper)))),
-    (0, :fault(:cut(standby, :valve(:lower)))),
-    (70, :target(12.0)),
-  ]
-  spaced_actions(opening + steps)
 }
 
 test "a replaced commander that's in touch steps down within 3 seconds" (

@@ -1,0 +1,89 @@
+// Checks a run against the rules that must always hold. These share no logic with the nodes.
+import ../cluster { Delivery }
+import ../protocol { ControllerId, Epoch, Target, Unit, ValveId, starting_target }
+import ./traces { Trace }
+
+// Checks the spec's three rules from the messages alone, without looking inside any node, and that
+// time never runs backward.
+pub fn expect_safe(trace: Trace) {
+  expect trace.events.map(((at, _)) => at).is_sorted()
+
+  var voted = Map<Epoch, Unit>(), newest_seen = Map<ValveId, Epoch>(), last_granted = 0
+  for (_, event) in trace.events {
+    :delivery(Delivery { message, effect }) = event else continue
+    if effect is some(:granted(_, epoch)) {
+      expect epoch > last_granted
+      last_granted = epoch
+    }
+
+    if message is :vote(to, epoch, _) { expect voted.get_or_insert(epoch, to) == to }
+    if effect is some(:took_command(id, epoch, _)) { expect voted.get(epoch)?.id == id }
+    if message is :order(order) {
+      expect voted.get(order.stamp.epoch)?.id == order.from
+      edit seen = newest_seen.get_or_insert(order.to, 0)
+      expect (effect == :judged(order, :refused)) == (order.stamp.epoch < seen)
+      seen = max(seen, order.stamp.epoch)
+    }
+  }
+}
+
+// Checks that no target is made up or undone, without looking inside any node.
+pub fn expect_targets_kept(trace: Trace) {
+  var given = List<Target>(), recorded: List<Target> = [starting_target]
+  var epochs = Map<ControllerId, Epoch>(), steered = Map<Epoch, List<Target>>()
+  var last_obeyed = Map<ValveId, Int>()
+  for (_, event) in trace.events {
+    if event is :target(setpoint, _) { given.push(Target { serial: given.size + 1, setpoint }) }
+    :delivery(Delivery { effect: some(effect), .. }) = event else continue
+    if effect is :took_command(id, epoch, _) { epochs[id] = epoch }
+    match effect {
+      :recorded(target) => {
+        expect given.has(target) and recorded.all(earlier => earlier.serial < target.serial)
+        recorded.push(target)
+      }
+      :took_command(id, _, target) | :steered(id, target) => {
+        expect recorded.has(target)
+        epoch = epochs.get(id) else panic("it steers without having taken command")
+        for other, targets in steered {
+          if other <= epoch {
+            expect targets.all(earlier => earlier.serial <= target.serial)
+          }
+
+          if other > epoch { expect targets.all(later => later.serial >= target.serial) }
+        }
+
+        steered.get_or_insert(epoch, []).push(target)
+      }
+      :judged(order, :obeyed) => {
+        expect steered.get(order.stamp.epoch) is some(targets) and targets.has(order.target)
+        expect order.target.serial >= (last_obeyed.get(order.to) else 0)
+        last_obeyed[order.to] = order.target.serial
+      }
+      else => {}
+    }
+  }
+}
+
+// When a unit was fitted: how many targets had been given, and the newest epoch.
+data Fitted { targets: Int = 0, epoch: Epoch = 0 }
+
+// Checks that no spare commands an epoch from before its time, or offers a target from then,
+// without looking inside any node.
+pub fn expect_spares_start_afresh(trace: Trace) {
+  var so_far = Fitted {}, fitted = [Fitted {}; 2], commanders = Map<Epoch, Fitted>()
+  for (_, event) in trace.events {
+    if event is :target(_, _) { so_far.targets += 1 }
+    if event is :fault(:replace(id)) { fitted[Int(id)] = so_far }
+    :delivery(Delivery { message, effect }) = event else continue
+    if effect is some(:granted(_, epoch)) { so_far.epoch = epoch }
+    if effect is some(:took_command(id, epoch, _)) {
+      expect epoch > fitted[Int(id)].epoch and not commanders.has(epoch)
+      commanders[epoch] = fitted[Int(id)]
+    }
+
+    // A late renewal may be from an earlier unit, which its epoch tells.
+    if message is :renewal(_, stamp, some(target)) {
+      expect commanders.get(stamp.epoch) is some(sender) and target.serial > sender.targets
+    }
+  }
+}
