@@ -1,6 +1,6 @@
 // Checks a run against the rules that must always hold. These share no logic with the nodes.
 import ../cluster { Delivery }
-import ../protocol { ControllerId, Epoch, Target, Unit, ValveId, starting_target }
+import ../protocol { ControllerId, Epoch, Target, Time, Unit, ValveId, starting_target }
 import ./traces { Trace }
 
 // Checks the spec's three rules from the messages alone, without looking inside any node, and that
@@ -86,4 +86,31 @@ pub fn expect_spares_start_afresh(trace: Trace) {
       expect commanders.get(stamp.epoch) is some(sender) and target.serial > sender.targets
     }
   }
+}
+
+// The controller is alone in command throughout, in one epoch.
+pub fn expect_reign_of(trace: Trace, id: ControllerId) {
+  expect trace.readings().size >= 60 and trace.readings().all(reading => reading.in_command == [id])
+  expect trace.effects().all(((_, effect)) => effect is :judged(_, _))
+}
+
+// The survivor has taken over for good by `settled`, on a network that then loses nothing.
+pub fn expect_takeover(trace: Trace, survivor: ControllerId, dies: Time, settled: Time) {
+  reign = trace.since(settled.round_up(1s))
+  expect_reign_of(reign, survivor)
+
+  // Both valves obey every beat. The run ends before the last one's orders arrive.
+  for to in ValveId.all {
+    expect reign.readings().size - 1 == reign.effects().count(((_, effect)) => {
+      effect is :judged(order, :obeyed) and order.from == survivor and order.to == to
+    })
+  }
+
+  // The beer warms by no more than 0.012 °C for each second that the takeover may need.
+  at_death = max(trace.since(dies).readings()[0].temperature, 18.4)
+  expect trace.since(dies).warmest() <= at_death + 0.012 * (settled - dies).float_seconds()
+
+  // However far it had strayed, it comes back and stays.
+  expect trace.since(settled + 8m).readings().size >= 60
+  expect trace.since(settled + 8m).readings().all(reading => 17.6 <= reading.temperature <= 18.4)
 }
