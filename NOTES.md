@@ -23,7 +23,7 @@ None.
 9. A swap changes no other node, and no link.
 10. A spare only ever offers the witness a target that was given after it was fitted.
 11. A spare never commands an epoch that was granted before it was fitted, or to another unit.
-12. While nothing is lost or delayed, a replaced commander that stays in touch with the witness and a
+12. While nothing is lost or delayed, a superseded commander that stays in touch with the witness and a
     valve steps down within 3 s.
 13. A denial never unseats the newest epoch's commander.
 
@@ -38,7 +38,7 @@ None.
 - Each renewal from an older epoch, even a late or repeated one, gets one denial at once, the same
   message that a request gets. It gets no reply if the newest epoch went to the sender's own name.
   Either way it records no target, and is no sign of life.
-- A controller treats every denial alike. So a replaced commander steps down even if its successor is
+- A controller treats every denial alike. So a superseded commander steps down even if its successor is
   dead, and the valves get no orders for the few seconds of a new election. That fits in a takeover's
   usual 10 s.
 - The waits are fixed at 5 s, however bad the network is. With `--delay 100`, two healthy controllers
@@ -51,11 +51,11 @@ None.
 - A heartbeat or a renewal that's repeated, or older than one already heard, is no sign of life.
   A node that restarts forgets which ones it has heard.
 - A dead controller's delayed messages count like any others. They can put off the takeover, and its
-  request can even win it an epoch, which its partner then replaces.
+  request can even win it an epoch, which its partner then supersedes.
 - A controller whose last five beats are all unanswered keeps sending orders, but stops its heartbeats
   and renewals, so that its partner can take over. A receipt for an earlier beat or an older epoch is
   no answer, so this also happens when the valves' receipts take over 5 s to come back.
-- A replaced controller that's cut off still thinks it's in command, and a valve obeys it only until
+- A superseded controller that's cut off still thinks it's in command, and a valve obeys it only until
   it hears from the new one. A reading shows what the controllers think: "both claim command", or the
   old one's name alone if the new one is down.
 - The valves are ordered open above the steered target plus 0.3 °C, and shut below it minus 0.3 °C.
@@ -94,7 +94,7 @@ None.
 - Every vote carries the witness's record, and a controller that takes command steers to that. The
   report says so each time, except for the starting 18.0.
 - A target takes effect when a controller first steers to it. If a newer one takes effect first, it's
-  overtaken, even if it was missed or a replaced controller steers to it later. The rest are unmet.
+  overtaken, even if it was missed or a superseded controller steers to it later. The rest are unmet.
 - In a run that's given any target, each reading ends with the newest that has taken effect, the
   gauge spans 2 to 22 °C, `--messages` shows the targets that votes and renewals carry, and the totals
   count the targets. Their longest wait is among those that took effect, rounded up like the gap.
@@ -105,7 +105,7 @@ None.
 ### Spares
 - `replace` swaps a controller for a spare, whether it's running or down, any number of times. It's a
   fault like the others, but `--chaos` never does it, and it's refused for the witness or a valve.
-  Elsewhere in these notes, a "replaced" controller is one whose epoch is no longer the newest.
+  Elsewhere in these notes, a "superseded" controller is one whose epoch is no longer the newest.
 - A spare runs at once, with no epoch and no saved target. It listens for 5 s, even as the primary at
   0s, and then asks for the epoch after the newest that it has heard of.
 - It has the old unit's name and links. Cuts stay, and messages on their way to or from that name

@@ -105,7 +105,7 @@ below the target that a reading would show, or of the earliest in a tie. A chang
 temperature ends a stretch. The line is only printed if those beats are 30 minutes or more apart, and
 it doesn't change the exit code. These are two of its causes, and mending the links cures both:
 
-    # Two commanders hold a valve each. The replaced one can't hear that it has been replaced, and
+    # Two commanders hold a valve each. The superseded one can't hear that it has been superseded, and
     # keeps its valve open for the old target, so the beer sits at 12.86 °C.
     tmp/main --duration 1d '10s target 10' '30m isolate primary' '30m mend primary upper-valve' \
       '30m cut standby upper-valve' '40m target 20'
@@ -152,7 +152,7 @@ vote that reaches a spare and doesn't put it in command.
 | Node | Its rules | On its disk |
 |-|-|-|
 | [Controller](src/controller.stet) | In command, it sends orders to the valves, a heartbeat to its partner and a renewal to the witness, each second. Otherwise it asks for the next epoch after 5 s without a heartbeat. It steps down when it hears of a newer epoch. It steers to the target in its vote, and its renewals carry any newer one that it has saved, until the witness confirms that. | the newest epoch it knows of, and the last target it was given |
-| [Witness](src/witness.stet) | It grants a new epoch only after 5 s without a renewal from the last one's holder. It records and confirms targets from that epoch alone, and every vote carries its record. It answers a replaced commander's renewal with a denial. | the newest epoch, the unit that holds it, and the newest target |
+| [Witness](src/witness.stet) | It grants a new epoch only after 5 s without a renewal from the last one's holder. It records and confirms targets from that epoch alone, and every vote carries its record. It answers a superseded commander's renewal with a denial. | the newest epoch, the unit that holds it, and the newest target |
 | [Valve](src/valve.stet) | It obeys an order only if that's newer than the last it obeyed. | that order's epoch and beat |
 
 [src/cluster.stet](src/cluster.stet) joins them to the network, and states the rules that span nodes.
@@ -209,7 +209,7 @@ controller needs before it asks for an epoch, or the witness before it grants th
   the commander steers to it on hearing so.
 
 **These don't promise that the beer reaches a target, even one that "took effect".** Its commander
-may not reach both valves, and a replaced one that's cut off from the witness may still hold a valve.
+may not reach both valves, and a superseded one that's cut off from the witness may still hold a valve.
 
 **The takeover** is proved in [src/takeover.stet](src/takeover.stet), for a calm network. Say that one
 controller is down, and the other is running and can reach the witness and both valves. Whatever came
@@ -227,7 +227,7 @@ began, and shut if it's too cold. That proof has these limits:
 - It runs the real nodes in a loop of its own, and doesn't show that a beat's deliveries end. That the
   program's loop takes the same steps is only tested.
 
-**A replaced commander gives up its epoch within two beats,** if it can reach the witness and one valve.
+**A superseded commander gives up its epoch within two beats,** if it can reach the witness and one valve.
 That's proved in [src/step_down.stet](src/step_down.stet), whatever came before, and whether or not its
 partner is running. It too has a loop of its own, with no new fault or target, in which nothing is lost
 and all that's in flight arrives before the next beat.
@@ -242,7 +242,7 @@ and all that's in flight arrives before the next beat.
   a takeover for any length of time.
 - **That a target takes effect within 3 s,** if nothing is lost or delayed and the newest epoch's
   commander is in touch with the witness and a valve. It's tried after generated crashes and cuts.
-- **A replaced commander's time in seconds.** If nothing is lost or delayed and it's in touch with the
+- **A superseded commander's time in seconds.** If nothing is lost or delayed and it's in touch with the
   witness and a valve, it steps down within 3 s. If it's the survivor, its orders are for the target in
   effect within the takeover's 10 s. Both are tried after generated crashes, swaps, cuts and targets.
 - **That the beer stays cool.** In the generated takeovers at 18 °C it warms by no more than it could

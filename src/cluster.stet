@@ -182,8 +182,8 @@ pub type Cluster {
     if message is :request(_, wanted) { wanted <= @witness.term.epoch + 1 }
   }
 
-  // A replaced commander's name never has the newest epoch, so the witness always tells it. That's
-  // so because nobody asks for an epoch under a commander's name.
+  // A superseded commander's name never has the newest epoch, so the witness always tells it.
+  // That's so because nobody asks for an epoch under a commander's name.
   claim if @witness.term.holder is some(Unit { id, .. }) {
     could_have_asked(@controllers[Int(id)], @fittings[Int(id)], @witness.term.epoch)
   }
@@ -704,7 +704,7 @@ pub fn Cluster.mend(edit self, a: Node, b: Node) {
 }
 
 // The harm that all this prevents: the two controllers never share an epoch, so a valve can always
-// tell which of them has been replaced.
+// tell which of them has been superseded.
 pub proof fn no_epoch_has_two_commanders(cluster: Cluster, a: Order, b: Order) {
   require cluster.network.history.has(:order(a)), cluster.network.history.has(:order(b))
 

@@ -60,7 +60,7 @@ test "when both ask at once, just one gets the epoch" (seed: Int) {
   expect effects == [:granted(winner, 1), :took_command(winner, 1, starting_target)]
 }
 
-test "a replaced primary is refused and steps down, even if all the others restart" {
+test "a superseded primary is refused and steps down, even if all the others restart" {
   var cluster = cooling_cluster()
   cluster.cut(:controller(:primary), :controller(:standby))
   _ = play_beat(edit cluster, :standby, cold, 1m)
@@ -113,7 +113,7 @@ test "a renewal that's late still has its target recorded, but is no sign of lif
   expect cluster.witness.protected_until == 6s
 }
 
-test "a replaced commander is told to step down, and not of its successor's target" {
+test "a superseded commander is told to step down, and not of its successor's target" {
   var cluster = cooling_cluster()
   for other in [Node.controller(:standby), :valve(:upper), :valve(:lower)] {
     cluster.cut(:controller(:primary), other)

@@ -40,7 +40,7 @@ test "however long its partner is silent, it only asks" {
   }
 }
 
-test "a late, repeated or replaced partner's heartbeat doesn't put off its request" {
+test "a late, repeated or superseded partner's heartbeat doesn't put off its request" {
   var standby = Controller.new(:standby)
   standby.receive_heartbeat(Stamp { epoch: 2, beat: 7 }, 10s)
   (epoch, beat) = each((2, 7), (2, 6), (1, 99))

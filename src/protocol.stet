@@ -12,7 +12,8 @@ pub type ValveId = upper | lower
 
 pub type Position = open | shut
 
-// A numbered term of office. The first is 1, and 0 means that there hasn't been one yet.
+// A numbered term of office. The first is 1, and 0 means that there hasn't been one yet. A
+// commander is "superseded" once a newer epoch is granted. To "replace" one is to fit a spare.
 pub type Epoch = Int where it >= 0
 
 // Marks what a controller sends while it's in command. It counts its beats from 1 in each epoch, so
@@ -56,7 +57,7 @@ pub type Message =
   | vote(to: Unit, epoch: Epoch, record: Target)
   | denial(to: ControllerId, newest: Epoch)
   // The controller in command tells its partner, and the witness, that it's still at work. The
-  // witness answers a replaced commander's renewal with a denial.
+  // witness answers a superseded commander's renewal with a denial.
   | heartbeat(from: ControllerId, stamp: Stamp)
   | renewal(from: ControllerId, stamp: Stamp, proposed: Target?)
   // The witness answers a renewal that carries a target, if that's from its newest epoch.

@@ -1,4 +1,4 @@
-// Proves that a replaced commander steps down. The program doesn't call this module.
+// Proves that a superseded commander steps down. The program doesn't call this module.
 //
 // It runs the real cluster a beat at a time, on a network that loses nothing and delivers each
 // beat's messages and replies before the next beat. The partner may be running, and old messages
@@ -15,7 +15,7 @@ pub fn run_up_to_two_beats(
   start: Time,
   beer: [Celsius; 2],
 ) {
-  proved require is_in_touch(cluster, id, valve), is_replaced(cluster, id)
+  proved require is_in_touch(cluster, id, valve), is_superseded(cluster, id)
 
   // It has given up its epoch.
   claim cluster.controller(id).epoch > (old cluster).controller(id).epoch
@@ -33,7 +33,7 @@ pub spec fn is_in_touch(cluster: Cluster, id: ControllerId, valve: ValveId) -> B
     and cluster.are_in_touch(:controller(id), :valve(valve))
 }
 
-pub spec fn is_replaced(cluster: Cluster, id: ControllerId) -> Bool {
+pub spec fn is_superseded(cluster: Cluster, id: ControllerId) -> Bool {
   cluster.controller(id).is_in_command()
     and cluster.controller(id).epoch < cluster.witness.term.epoch
 }
@@ -48,12 +48,12 @@ fn run_beat(
   temperature: Celsius,
   now: Time,
 ) {
-  proved require is_in_touch(cluster, id, valve), is_replaced(cluster, id)
+  proved require is_in_touch(cluster, id, valve), is_superseded(cluster, id)
 
   claim is_in_touch(cluster, id, valve)
   claim cluster.controller(id).epoch > (old cluster).controller(id).epoch
     or (cluster.controller(id).epoch == (old cluster).controller(id).epoch
-      and is_replaced(cluster, id)
+      and is_superseded(cluster, id)
       and cluster.controller(id).is_answered()
       and not (old cluster).controller(id).is_answered())
 
@@ -75,7 +75,7 @@ fn run_beat(
 }
 
 proof fn errand_begins(cluster: Cluster, errand: Errand, now: Time) {
-  require is_replaced(cluster, errand.id),
+  require is_superseded(cluster, errand.id),
     cluster.controller(errand.id).latest_stamp() == errand.stamp
   require every message: Message {
     if cluster.controller(errand.id).owes(message, now) { cluster.network.is_in_flight(message) }
@@ -120,7 +120,7 @@ fn deliver_next(edit cluster: Cluster, errand: ProofOnly<Errand>, at: Time) {
 spec fn is_under_way(cluster: Cluster, errand: Errand) -> Bool {
   controller = cluster.controller(errand.id)
   (controller.epoch > errand.stamp.epoch
-      or (is_replaced(cluster, errand.id) and controller.latest_stamp() == errand.stamp))
+      or (is_superseded(cluster, errand.id) and controller.latest_stamp() == errand.stamp))
     and (is_done(cluster, errand) or any message: Message {
       cluster.network.is_in_flight(message) and carries(message, errand)
     })

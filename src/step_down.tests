@@ -2,7 +2,7 @@ import random
 import ./cluster { play_beat }
 import ./network { Conditions }
 
-test "a replaced commander only needs the second beat if it had fallen silent" {
+test "a superseded commander only needs the second beat if it had fallen silent" {
   (unanswered, needed) = each((4, 1), (5, 2))
   var cluster = Cluster.new(Conditions { repeat: 50 }, random.new(1))
   _ = play_beat(edit cluster, :primary, 18.0, 0s)

@@ -103,7 +103,7 @@ fn run_beat(edit cluster: Cluster, id: ControllerId, temperature: Celsius, now: 
       and is_obeyed(cluster, id, temperature, (old cluster).controller(id).steered_target())
   }
 
-  // A replaced commander steps down, unless it must first get a valve's answer.
+  // A superseded commander steps down, unless it must first get a valve's answer.
   claim if (old cluster).controller(id).is_in_command() and not has_the_say(old cluster, id) {
     cluster.witness == (old cluster).witness
       and if (old cluster).controller(id).is_answered() {

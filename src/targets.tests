@@ -1,4 +1,4 @@
-test "an overtaken target stays so, even if a replaced controller then steers to it" {
+test "an overtaken target stays so, even if a superseded controller then steers to it" {
   var targets = Targets.new()
   for at in [1s, 10s, 20s] { targets.note_given(at) }
   second = Target { serial: 2, setpoint: 12.5 }

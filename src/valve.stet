@@ -1,4 +1,5 @@
-// A cooling valve. It fences off a replaced controller by remembering the newest epoch it has seen.
+// A cooling valve. It fences off a superseded controller by remembering the newest epoch it has
+// seen.
 import ./protocol { Position, Stamp, Time }
 
 // A valve that gets no new order for this long shuts, or else one that was cut off while open would
@@ -9,7 +10,7 @@ const order_lifetime = 30s
 pub type Verdict =
   | obeyed
   | ignored  // The order is a repeat, or a later one from its epoch has overtaken it.
-  | refused  // The order is from a replaced controller.
+  | refused  // The order is from a superseded controller.
 
 pub type Valve {
   // The stamp of the last order that it obeyed. This is all that a valve keeps on disk.

@@ -9,7 +9,7 @@ pub type Witness {
   // The term and the record are all that it keeps on disk.
   pub readonly term: Term = Term {},
   pub readonly record: Target = starting_target,  // the newest target that a commander has told it
-  // The term's holder can't be replaced before this time.
+  // The term's holder can't be superseded before this time.
   pub readonly protected_until: Time = 0s,
   pub readonly last_renewal: Stamp = Stamp {},
 }
@@ -69,14 +69,15 @@ pub spec fn Witness.is_sign_of_life(self, stamp: Stamp) -> Bool {
   stamp.epoch == @term.epoch and stamp.is_after(@last_renewal)
 }
 
-// Whether a renewal gets a denial, which tells its sender that it has been replaced. The holder's
+// Whether a renewal gets a denial, which tells its sender that it has been superseded. The holder's
 // name gets none, since a denial that overtook its vote would make it ignore that vote.
 pub fn Witness.denies_renewal(self, from: ControllerId, epoch: Epoch) -> Bool {
   epoch < @term.epoch and @term.holder?.id != from
 }
 
 // Takes in the target that a renewal carries, however late, and returns whether to confirm the
-// record. A replaced commander mustn't hear of it, or it could get ahead of its successor's target.
+// record. A superseded commander mustn't hear of it, or it could get ahead of its successor's
+// target.
 pub fn Witness.heed(edit self, epoch: Epoch, target: Target) -> Bool {
   claim result == (epoch == @term.epoch)
   claim @record == (old self).record_after(epoch, target) and @has_changed_only_record(old self)
@@ -86,7 +87,7 @@ pub fn Witness.heed(edit self, epoch: Epoch, target: Target) -> Bool {
   true
 }
 
-// Only a newer target from the newest epoch replaces the record.
+// Only a newer target from the newest epoch changes the record.
 pub spec fn Witness.record_after(self, epoch: Epoch, proposed: Target?) -> Target {
   target = proposed else return @record
   if epoch == @term.epoch and target.serial > @record.serial { target } else { @record }

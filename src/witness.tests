@@ -28,7 +28,7 @@ test "another unit with the holder's name doesn't get its epoch, and waits for t
   expect witness.term == Term { epoch: 2, holder: spare }
 }
 
-test "the holder is replaced after five seconds of silence, and no sooner" {
+test "the holder is superseded after five seconds of silence, and no sooner" {
   var witness = with_primary_elected()
   witness.renew(Stamp { epoch: 1, beat: 1 }, 3s)
   expect not witness.consider(standby, 2, 7999ms)
@@ -43,7 +43,7 @@ test "a late or repeated renewal doesn't protect the holder" {
   expect witness.consider(standby, 2, 7s)
 }
 
-test "a replaced controller's renewal doesn't protect its successor" {
+test "a superseded controller's renewal doesn't protect its successor" {
   var witness = with_primary_elected()
   expect witness.consider(standby, 2, 5s)
   witness.renew(Stamp { epoch: 1, beat: 9 }, 9s)
@@ -68,7 +68,7 @@ test "it records only a newer target, confirms either way, and keeps the record 
   expect witness.heed(1, each(warm_rest, cold_spell)) and witness.record == cold_spell
 }
 
-test "a replaced commander's target is neither recorded nor confirmed" {
+test "a superseded commander's target is neither recorded nor confirmed" {
   var witness = with_primary_elected()
   expect witness.consider(standby, 2, 5s)
   expect not witness.heed(1, cold_spell) and witness.record == starting_target

@@ -61,7 +61,7 @@ test "a commander that had fallen silent needs two beats to steer to its target"
   expect 122s < at <= 122100ms and target.setpoint == 12.5
 }
 
-test "a replaced commander that's in touch steps down within 3 seconds" (
+test "a superseded commander that's in touch steps down within 3 seconds" (
   seed: Int,
   steps: List<(u8, Action)>,
   pause_ms: u16,
@@ -69,12 +69,12 @@ test "a replaced commander that's in touch steps down within 3 seconds" (
   repeat: Percent,
 ) {
   var run = paused_after(after_unheard_takeover(steps), pause_ms, seed, repeat)
-  replaced = ControllerId.all.filter(id => {
+  superseded = ControllerId.all.filter(id => {
     controller = run.cluster().controller(id)
     controller.is_in_command() and controller.epoch < run.cluster().witness.term.epoch
   })
 
-  put_in_touch(edit run, replaced, reached)
+  put_in_touch(edit run, superseded, reached)
   run.resume_until(run.now + 3s)
-  for id in replaced { expect not run.cluster().controller(id).is_in_command() }
+  for id in superseded { expect not run.cluster().controller(id).is_in_command() }
 }

@@ -79,7 +79,7 @@ test "targets hold through chaos, though late messages bring old ones back to a 
     overruled += trace.effects().count(((_, effect)) => effect is :judged(_, :refused))
   }
 
-  // A replaced controller has to lag now and then, or the runs would show little.
+  // A superseded controller has to lag now and then, or the runs would show little.
   expect behind >= 3 and overruled >= 3
 }
 

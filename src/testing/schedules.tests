@@ -22,8 +22,8 @@ pub fn spaced_actions(steps: [(u8, Action)]) -> List<Scheduled> {
   schedule
 }
 
-// Follows the steps after a start that they would seldom hit on. The primary has been replaced, and
-// a target has taken effect, but neither it nor a valve has heard so.
+// Follows the steps after a start that they would seldom hit on. The primary has been superseded,
+// and a target has taken effect, but neither it nor a valve has heard so.
 pub fn after_unheard_takeover(steps: [(u8, Action)]) -> List<Scheduled> {
   opening: List<(u8, Action)> = [
     (100, :fault(:isolate(primary))),

@@ -165,7 +165,7 @@ test "late renewals get no reply if their sender's name has the newest epoch" wi
     """)
 }
 
-test "a replaced commander that rejoins makes way for the newer target" with scenarios {
+test "a superseded commander that rejoins makes way for the newer target" with scenarios {
   arguments = "{calm} --duration 15m --every 5m '1m isolate primary' '1m cut standby upper-valve' "
     + "'1m cut standby lower-valve' '62s target 12' '2m rejoin primary'"
   expect_transcript(arguments, """
@@ -201,7 +201,8 @@ test "a replaced commander that rejoins makes way for the newer target" with sce
     """)
 }
 
-test "a replaced commander that rejoins makes way, though its successor is swapped" with scenarios {
+test "a superseded commander that rejoins makes way, though its successor is swapped"
+    with scenarios {
   arguments = "{calm} --duration 15m --every 5m '1m isolate primary' '1m cut standby upper-valve' "
     + "'1m cut standby lower-valve' '62s target 12' '2m rejoin primary' "
     + "'2m rejoin standby' '2m replace standby'"

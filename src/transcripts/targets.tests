@@ -187,7 +187,7 @@ test "a saved target outlives a crash, and a missed one is unmet" with scenarios
     """)
 }
 
-test "a replaced commander's target doesn't count" with scenarios {
+test "a superseded commander's target doesn't count" with scenarios {
   arguments = "{calm} --duration 4m --every 1m '30s target 17' '1m isolate primary' "
     + "'2m target 20' '3m rejoin primary'"
   expect_transcript(arguments, """
