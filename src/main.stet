@@ -2,7 +2,7 @@
 import cli
 import io
 import system
-import ./faults { Scheduled }
+import ./actions { Scheduled }
 import ./network { Conditions, Percent }
 import ./report { Detail }
 import ./simulation { Plan }
@@ -27,7 +27,7 @@ type Interval = Duration
 // on, from 10 to 21 °C with at most one decimal, and takes effect once the witness has recorded it.
 // Runs start at 18.0 °C.
 data Options {
-  faults: List<Text>,
+  actions: List<Text>,
   chaos: Bool,            // also crash nodes and cut links at random
   seed: Int = 1,          // decides all that's random
   duration: Span = 10m,   // how long to simulate
@@ -40,30 +40,30 @@ data Options {
 }
 
 Options is cli.Cli {
-  faults as "FAULT",
+  actions as "FAULT",
   loss as "--loss PERCENT",
   repeat as "--repeat PERCENT",
   delay as "--delay PERCENT"
 }
 
-type BadFault { line: Text, reason: Text }
+type BadAction { line: Text, reason: Text }
 
 fn Options.plan(self) -> Plan {
-  var schedule = @faults.map(line => parse_fault(line, @duration))
-  if @chaos { schedule += faults.chaos(@seed, @duration) }
+  var schedule = @actions.map(line => parse_action(line, @duration))
+  if @chaos { schedule += actions.chaos(@seed, @duration) }
 
   Plan {
     seed: @seed,
     duration: @duration,
     conditions: Conditions { loss: @loss, repeat: @repeat, delay: @delay, max_delay: @max_delay },
-    faults: schedule,
+    schedule,
   }
 }
 
-fn parse_fault(line: Str, duration: Duration) -> Scheduled {
-  scheduled = faults.parse(line) catch mistake { fail BadFault { line, reason: "{mistake}" } }
+fn parse_action(line: Str, duration: Duration) -> Scheduled {
+  scheduled = actions.parse(line) catch mistake { fail BadAction { line, reason: "{mistake}" } }
   if scheduled.at > duration {
-    fail BadFault { line, reason: "the run ends before then, so give a longer --duration" }
+    fail BadAction { line, reason: "the run ends before then, so give a longer --duration" }
   }
 
   scheduled
@@ -71,7 +71,7 @@ fn parse_fault(line: Str, duration: Duration) -> Scheduled {
 
 // Prints the timeline as the run goes, and then the totals. Returns whether all went well.
 fn show_run(plan: Plan, detail: Detail) -> Bool {
-  has_targets = plan.faults.any(scheduled => scheduled.action is :target(_))
+  has_targets = plan.schedule.any(scheduled => scheduled.action is :target(_))
   var summary = Summary {}
   io.with_stdout(print => {
     traffic = simulation.run(plan, (now, event) => {

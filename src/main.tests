@@ -41,7 +41,7 @@ test "each option reaches the run" with scenarios {
     seed: 9,
     duration: 3m,
     conditions: Conditions { loss: 10, repeat: 20, delay: 30, max_delay: 4s },
-    faults: [given] + faults.chaos(9, 3m),
+    schedule: [given] + actions.chaos(9, 3m),
   }
 
   var timeline = ""

@@ -1,6 +1,6 @@
 import time
+import ./actions { Action, Scheduled }
 import ./cluster { Delivery }
-import ./faults { Action, Scheduled }
 import ./network { Conditions, Percent }
 import ./simulation { Plan }
 
@@ -36,7 +36,7 @@ test "the gap that's printed is the run's longest, rounded up to a tenth of a se
     seed,
     duration,
     conditions: Conditions { loss, repeat: 20, delay, max_delay: 10s },
-    faults: faults.chaos(seed, duration),
+    schedule: actions.chaos(seed, duration),
   }
 
   // A gap runs from the start or an obeyed order, to the next one or the end.
@@ -154,7 +154,7 @@ test "whatever faults keep the beer from its target, the totals say so" (seed: I
     seed,
     duration: 1h,
     conditions: Conditions { loss: 5, repeat: 5, delay: 5, max_delay: 10s },
-    faults: (opening + steps).map(((tens, action)) => Scheduled { at: 10s * Int(tens), action }),
+    schedule: (opening + steps).map(((tens, action)) => Scheduled { at: 10s * Int(tens), action }),
   }
 
   var record = Record {}

@@ -1,7 +1,7 @@
 // Runs the cluster and the tank in simulated time. A run depends on nothing but its plan.
 import random
+import ./actions { Action, Fault, Scheduled }
 import ./cluster { Cluster, Delivery }
-import ./faults { Action, Fault, Scheduled }
 import ./network { Conditions, Traffic }
 import ./protocol { ControllerId, Node, Setpoint, Time, beat_interval }
 import ./tank
@@ -11,7 +11,7 @@ pub data Plan {
   seed: Int = 1,
   duration: Duration,
   conditions: Conditions = Conditions {},
-  faults: List<Scheduled> = [],  // and targets. In a tie, they happen in the order given.
+  schedule: List<Scheduled> = [],  // In a tie, actions happen in the order given.
 }
 
 pub data Reading { temperature: Celsius, open_valves: Int, in_command: List<ControllerId> }
@@ -48,7 +48,7 @@ type Step = action(Action) | delivery | beat
 fn World.new(plan: Plan) -> World {
   World {
     cluster: Cluster.new(plan.conditions, random.new(plan.seed)),
-    pending: plan.faults.sorted_by(scheduled => scheduled.at).reversed(),
+    pending: plan.schedule.sorted_by(scheduled => scheduled.at).reversed(),
   }
 }
 

@@ -63,7 +63,7 @@ test "faults with the same time happen in the order given" {
 
 test "the totals count a message to a cut link as lost, but not one to a node that's down" {
   (fault, lost) = each((Fault.isolate(:witness), 10), (Fault.crash(:witness), 0))
-  plan = Plan { duration: 10500ms, faults: [Scheduled { at: 500ms, action: :fault(fault) }] }
+  plan = Plan { duration: 10500ms, schedule: [Scheduled { at: 500ms, action: :fault(fault) }] }
   expect run(plan, (_, _) => {}).lost == lost
 }
 

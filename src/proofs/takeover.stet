@@ -12,9 +12,9 @@ spec fn is_under_way(
   if has_the_say(before, id) {
     is_being_obeyed(cluster, before, id, temperature)
   } else if before.controller(id).is_in_command() {
-    is_being_refused(cluster, before, id, now)
+    is_stepping_down(cluster, before, id, now)
   } else {
-    is_being_answered(cluster, before, id, now)
+    is_seeking_vote(cluster, before, id, now)
   }
 }
 
@@ -94,9 +94,9 @@ proof fn beat_goes_on(
   if has_the_say(before, id) {
     prove is_being_obeyed(cluster, before, id, temperature)
   } else if before.controller(id).is_in_command() {
-    prove is_being_refused(cluster, before, id, now)
+    prove is_stepping_down(cluster, before, id, now)
   } else {
-    prove is_being_answered(cluster, before, id, now)
+    prove is_seeking_vote(cluster, before, id, now)
   }
 }
 
@@ -136,7 +136,7 @@ spec fn is_being_obeyed(
 
 // It has stepped down, or is as the beat left it. News of the newer epoch is on its way, or else a
 // valve's answer is.
-spec fn is_being_refused(cluster: Cluster, before: Cluster, id: ControllerId, now: Time) -> Bool {
+spec fn is_stepping_down(cluster: Cluster, before: Cluster, id: ControllerId, now: Time) -> Bool {
   epoch = before.controller(id).epoch
   newest = cluster.witness.term.epoch
   cluster.witness == before.witness
@@ -177,13 +177,13 @@ spec fn will_be_answered(cluster: Cluster, id: ControllerId) -> Bool {
     or (cluster.network.is_in_flight(:receipt(:upper, id, newest)) and not stamp.is_after(newest))
 }
 
-// Its request, if it made one, is on its way to the witness, or the answer is on its way back.
-spec fn is_being_answered(cluster: Cluster, before: Cluster, id: ControllerId, now: Time) -> Bool {
+// Its request, if it made one, is on its way to the witness, or the reply is on its way back.
+spec fn is_seeking_vote(cluster: Cluster, before: Cluster, id: ControllerId, now: Time) -> Bool {
   known = before.controller(id).epoch
   newest = cluster.witness.term.epoch
   unit = before.controller(id).unit()
   is_holder = cluster.witness.term.holder == unit
-  is_answer_coming = cluster.controller(id).epoch < newest
+  is_reply_coming = cluster.controller(id).epoch < newest
     and cluster.network.is_in_flight(
       if is_holder { :vote(unit, newest, cluster.witness.record) } else { :denial(id, newest) }
     )
@@ -196,8 +196,8 @@ spec fn is_being_answered(cluster: Cluster, before: Cluster, id: ControllerId, n
     cluster.controller(id).role == before.controller(id).role
       and (cluster.controller(id).epoch == known or has_caught_up)
       and (cluster.witness == before.witness
-        or (is_holder and newest == known + 1 and is_answer_coming))
-      and (not is_due(before, id, now) or has_caught_up or is_answer_coming or is_asking)
+        or (is_holder and newest == known + 1 and is_reply_coming))
+      and (not is_due(before, id, now) or has_caught_up or is_reply_coming or is_asking)
   })
     and every message: Message {
       if cluster.network.is_in_flight(message) {

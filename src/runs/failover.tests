@@ -1,5 +1,5 @@
 // Who is in command after each kind of fault, and when.
-import ../faults { Fault }
+import ../actions { Fault }
 import ../tank
 import ../testing/schedules { primary, standby }
 import ../testing/traces { ten_minutes_with }

@@ -1,5 +1,5 @@
 // A commander that's in touch with the witness and a valve soon hears from the witness.
-import ../faults { Action, Fault, Scheduled }
+import ../actions { Action, Fault, Scheduled }
 import ../network { Conditions, Percent }
 import ../protocol { ControllerId, Node, Setpoint, Target, ValveId }
 import ../simulation { PausedRun, Plan }
@@ -9,7 +9,7 @@ import ../testing/traces { trace_of }
 // Runs until a while after the schedule's end, on a network that loses and delays nothing.
 fn paused_after(schedule: [Scheduled], pause_ms: u16, seed: Int, repeat: Percent) -> PausedRun {
   duration = end_of(schedule) + 1ms * Int(pause_ms)
-  PausedRun.at_end_of(Plan { seed, duration, conditions: Conditions { repeat }, faults: schedule })
+  PausedRun.at_end_of(Plan { seed, duration, conditions: Conditions { repeat }, schedule })
 }
 
 // Lets the controllers reach the witness and one valve, and repairs nothing else.
@@ -56,7 +56,7 @@ test "a commander that had fallen silent needs two beats to steer to its target"
   ]
   schedule = troubles.map(((at, fault)) => Scheduled { at, action: :fault(fault) })
   given = Scheduled { at: 90s, action: :target(12.5) }
-  trace = trace_of(Plan { seed: each(1..=20), duration: 3m, faults: schedule + [given] })
+  trace = trace_of(Plan { seed: each(1..=20), duration: 3m, schedule: schedule + [given] })
   [_, (at, _, target)] = trace.steerings() else panic("it should steer to two targets")
   expect 122s < at <= 122100ms and target.setpoint == 12.5
 }

@@ -1,7 +1,7 @@
 // No faults and no network break the rules about votes, targets and spares.
 import random
+import ../actions { Action, Fault, Scheduled }
 import ../cluster { Delivery }
-import ../faults { Action, Fault, Scheduled }
 import ../network { Conditions, Percent }
 import ../protocol { ControllerId, Setpoint }
 import ../simulation { Plan }
@@ -20,13 +20,14 @@ test "no faults and no network can break the voting rules" (
 ) {
   conditions = Conditions { loss, repeat, delay, max_delay: 1s * Int(max_delay_seconds) }
   schedule = spaced(steps)
-  trace = trace_of(Plan { seed, duration: end_of(schedule) + 1m, conditions, faults: schedule })
+  trace = trace_of(Plan { seed, duration: end_of(schedule) + 1m, conditions, schedule })
   expect_safe(trace)
 }
 
 test "an hour of chaos keeps the rules, and the beer cool" {
   seed = each(1..=20)
-  trace = trace_of(Plan { seed, duration: 1h, conditions: rough, faults: faults.chaos(seed, 1h) })
+  trace =
+    trace_of(Plan { seed, duration: 1h, conditions: rough, schedule: actions.chaos(seed, 1h) })
   expect_safe(trace)
   expect trace.readings().all(reading => reading.temperature <= tank.overheats_above)
 
@@ -45,7 +46,7 @@ test "no faults and no network can undo a target, or make one up" (
 ) {
   conditions = Conditions { loss, repeat, delay, max_delay: 1s * Int(max_delay_seconds) }
   schedule = spaced_actions(steps)
-  trace = trace_of(Plan { seed, duration: end_of(schedule) + 1m, conditions, faults: schedule })
+  trace = trace_of(Plan { seed, duration: end_of(schedule) + 1m, conditions, schedule })
   expect_safe(trace)
   expect_targets_kept(trace)
   expect_spares_start_afresh(trace)
@@ -64,7 +65,7 @@ test "targets hold through chaos, though late messages bring old ones back to a 
       seed,
       duration: 20m,
       conditions: slow,
-      faults: changes + faults.chaos(seed, 20m),
+      schedule: changes + actions.chaos(seed, 20m),
     })
 
     expect_safe(trace)
@@ -96,8 +97,8 @@ test "the rules hold through many swaps, though late messages are meant for the 
       action: :fault(:replace(ControllerId.all[rng.below(2)])),
     })
 
-    schedule = changes + swaps + faults.chaos(seed, 10m)
-    trace = trace_of(Plan { seed, duration: 10m, conditions: slow, faults: schedule })
+    schedule = changes + swaps + actions.chaos(seed, 10m)
+    trace = trace_of(Plan { seed, duration: 10m, conditions: slow, schedule })
     expect_safe(trace)
     expect_targets_kept(trace)
     expect_spares_start_afresh(trace)

@@ -1,5 +1,5 @@
 // Who takes command after a swap, and when.
-import ../faults { Scheduled }
+import ../actions { Scheduled }
 import ../network { Conditions }
 import ../protocol { ControllerId }
 import ../simulation { Plan }
@@ -25,7 +25,7 @@ test "a spare for a lone commander takes over in a new epoch, and the beer stays
     Scheduled { at: 1m, action: :fault(:crash(standby)) },
     Scheduled { at: 20m, action: :fault(:replace(:primary)) },
   ]
-  trace = trace_of(Plan { seed: each(1..=5), duration: 30m, faults: schedule })
+  trace = trace_of(Plan { seed: each(1..=5), duration: 30m, schedule })
   expect trace.terms() == [(:primary, 1), (:primary, 2)] and trace.grant_seconds() == [0, 1206]
   expect_takeover(trace, :primary, dies: 20m, settled: 20m + 8s)
 }
@@ -33,12 +33,8 @@ test "a spare for a lone commander takes over in a new epoch, and the beer stays
 test "when both are swapped at once, just one takes over, at the recorded target" (seed: Int) {
   swaps = ControllerId.all.map(id => Scheduled { at: 1m, action: :fault(:replace(id)) })
   schedule = swaps + [Scheduled { at: 30s, action: :target(16.0) }]
-  trace = trace_of(Plan {
-    seed,
-    duration: 3m,
-    conditions: Conditions { repeat: 50 },
-    faults: schedule,
-  }).since(1m)
+  trace =
+    trace_of(Plan { seed, duration: 3m, conditions: Conditions { repeat: 50 }, schedule }).since(1m)
 
   [(_, id, target)] = trace.steerings() else panic("one should take command")
   expect trace.terms() == [(id, 2)] and target.setpoint == 16.0

@@ -1,6 +1,6 @@
 // Whatever came before a controller's death, its partner takes over in time.
+import ../actions { Action, Fault, Scheduled }
 import ../cluster { calm_network }
-import ../faults { Action, Fault, Scheduled }
 import ../network { Conditions, Percent }
 import ../protocol { ControllerId, Setpoint }
 import ../simulation { PausedRun, Plan }
@@ -26,7 +26,7 @@ test "whatever came before, the survivor commands both valves within 10 seconds,
     seed,
     duration: (dies + 10m).round_up(1s),
     conditions: Conditions { repeat },
-    faults: killing(victim, dies, schedule),
+    schedule: killing(victim, dies, schedule),
   })
 
   expect trace.until(dies + 10s).both_valves_obey(victim.partner(), since: dies)
@@ -46,7 +46,7 @@ test "whatever came before, within 10 seconds the survivor's orders are for the 
     seed,
     duration: dies + 2m,
     conditions: Conditions { repeat },
-    faults: killing(victim, dies, schedule),
+    schedule: killing(victim, dies, schedule),
   })
 
   expect trace.until(dies + 10s).both_valves_obey(victim.partner(), since: dies)
@@ -72,8 +72,8 @@ test "a takeover keeps any target, and the beer settles there without overheatin
     Scheduled { at: 0s, action: :target(wanted) },
     Scheduled { at: dies, action: :fault(:crash(primary)) },
   ]
-  trace =
-    trace_of(Plan { seed, duration: 20m, conditions: Conditions { repeat: 20 }, faults: schedule })
+  trace = trace_of(Plan { seed, duration: 20m, conditions: Conditions { repeat: 20 }, schedule })
+
   expect trace.terms() == [(:primary, 1), (:standby, 2)] and trace.warmest() <= 21.5
   expect trace.since(dies + 1m)
     .readings()
@@ -94,7 +94,7 @@ test "with no loss or delay, a run takes the very steps that the takeover's proo
     seed,
     duration: dies,
     conditions: Conditions { repeat },
-    faults: killing(victim, dies, schedule),
+    schedule: killing(victim, dies, schedule),
   })
 
   var proved = copy run.cluster()
@@ -111,7 +111,7 @@ test "with no loss or delay, a run takes the very steps that the takeover's proo
 // delayed still arrive. Expects a takeover within 10 seconds of the last of them.
 fn takeover_among_old_messages(plan: Plan, victim: ControllerId) -> Trace {
   dies = plan.duration
-  var run = PausedRun.at_end_of(Plan { ..plan, faults: killing(victim, dies, plan.faults) })
+  var run = PausedRun.at_end_of(Plan { ..plan, schedule: killing(victim, dies, plan.schedule) })
   settled = (calm_network(edit run.cluster()) else dies) + 10s
   run.resume_until((settled + 10m).round_up(1s))
 
@@ -133,7 +133,7 @@ test "old messages put off a takeover by no more than 10 seconds after the last 
   conditions = Conditions { loss, repeat, delay, max_delay: 1s * Int(max_delay_seconds) }
   schedule = spaced(steps)
   duration = end_of(schedule) + 1ms * Int(pause_ms)
-  _ = takeover_among_old_messages(Plan { seed, duration, conditions, faults: schedule }, victim)
+  _ = takeover_among_old_messages(Plan { seed, duration, conditions, schedule }, victim)
 }
 
 test "the beer stays cool though late messages win an epoch or unseat the survivor" {
@@ -148,7 +148,7 @@ test "the beer stays cool though late messages win an epoch or unseat the surviv
   for seed in 1..=100 {
     victim = ControllerId.all[seed % 2]
     schedule = if seed <= 50 { chaos_until(seed, 2m) } else { chaos_until(seed, 90s) + election }
-    plan = Plan { seed, duration: 2m, conditions: slow, faults: schedule }
+    plan = Plan { seed, duration: 2m, conditions: slow, schedule }
     trace = takeover_among_old_messages(plan, victim)
     expect trace.warmest() <= tank.overheats_above
     for (_, effect) in trace.effects() {
@@ -168,7 +168,7 @@ test "after chaos on a rough network, the standby takes over within a minute, an
     seed,
     duration: 10m,
     conditions: rough,
-    faults: killing(:primary, 5m, chaos_until(seed, 5m)),
+    schedule: killing(:primary, 5m, chaos_until(seed, 5m)),
   })
 
   expect trace.until(6m).both_valves_obey(:standby, since: 5m)

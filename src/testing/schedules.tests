@@ -1,5 +1,5 @@
 // Builds the faults and targets that tests put a run through.
-import ../faults { Action, Fault, Scheduled }
+import ../actions { Action, Fault, Scheduled }
 import ../network { Conditions }
 import ../protocol { ControllerId, Node, Time }
 
@@ -35,7 +35,7 @@ pub fn after_unheard_takeover(steps: [(u8, Action)]) -> List<Scheduled> {
 }
 
 pub fn chaos_until(seed: Int, end: Time) -> List<Scheduled> {
-  faults.chaos(seed, end).filter(step => step.at < end).sorted_by(step => step.at)
+  actions.chaos(seed, end).filter(step => step.at < end).sorted_by(step => step.at)
 }
 
 // Follows the schedule, and then kills one controller and repairs all the rest. Nodes that are

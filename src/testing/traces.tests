@@ -1,6 +1,6 @@
 // Records a simulated run, and answers the questions that tests ask about it.
+import ../actions { Fault, Scheduled }
 import ../cluster { Effect }
-import ../faults { Fault, Scheduled }
 import ../protocol { ControllerId, Epoch, Target, Time, ValveId }
 import ../simulation { Event, Plan, Reading }
 import ../thermostat { Celsius }
@@ -16,7 +16,7 @@ pub fn trace_of(plan: Plan) -> Trace {
 pub fn ten_minutes_with(faults: [(Time, Fault)]) -> Trace {
   trace_of(Plan {
     duration: 10m,
-    faults: faults.map(((at, fault)) => Scheduled { at, action: :fault(fault) }),
+    schedule: faults.map(((at, fault)) => Scheduled { at, action: :fault(fault) }),
   })
 }
 

@@ -1,4 +1,4 @@
-// What can be done to the nodes and their links during a run, and the brewer's targets.
+// What can be scheduled in a run: a fault in the nodes or their links, or a target from the brewer.
 import random
 import time
 import ./protocol { ControllerId, Degrees, Node, Setpoint, Time }
