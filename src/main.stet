@@ -71,17 +71,15 @@ fn parse_action(line: Str, duration: Duration) -> Scheduled {
 
 // Prints the timeline as the run goes, and then the totals. Returns whether all went well.
 fn show_run(plan: Plan, detail: Detail) -> Bool {
-  has_targets = plan.schedule.any(scheduled => scheduled.action is :target(_))
   var summary = Summary {}
   io.with_stdout(print => {
     traffic = simulation.run(plan, (now, event) => {
       summary.add(now, event)
-      in_effect = if has_targets { summary.targets.in_effect } else { none }
-      lines = report.timeline(now, event, detail, in_effect)
+      lines = report.timeline(now, event, detail, summary.targets.in_effect)
       if not lines.is_empty() { print(lines) }
     })
 
-    print("\n{report.totals(summary, traffic)}")
+    print("\n{report.totals(summary, traffic, detail.shows_targets)}")
   })
 
   not summary.overheated()
@@ -103,7 +101,12 @@ fn main() -> u8 {
     return io.report(2, "failover: {system.unquoted_line("'{e.line}': {e.reason}")}")
   }
 
-  detail = Detail { reading_interval: options.every, shows_messages: options.messages }
+  detail = Detail {
+    reading_interval: options.every,
+    shows_messages: options.messages,
+    shows_targets: plan.has_targets(),
+  }
+
   went_well = show_run(plan, detail) catch e { return report_lost(e) }
 
   if went_well { 0 } else { 1 }

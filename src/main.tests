@@ -1,6 +1,7 @@
 // These tests run the real main on a simulated machine. Those that compare a whole report are in
 // transcripts/.
 import server/scenarios { CommandResult, run_command }
+import ./protocol { starting_target }
 
 pub const calm = "--loss 0 --repeat 0 --delay 0"
 
@@ -44,9 +45,10 @@ test "each option reaches the run" with scenarios {
     schedule: [given] + actions.chaos(9, 3m),
   }
 
+  detail = Detail { reading_interval: 7s, shows_messages: true, shows_targets: false }
   var timeline = ""
   _ = simulation.run(plan, (now, event) => {
-    timeline.add(report.timeline(now, event, Detail { reading_interval: 7s, shows_messages: true }))
+    timeline.add(report.timeline(now, event, detail, starting_target))
   })
 
   expect timeline.contains("0:03:00.000  !! crash witness\n")
@@ -199,5 +201,16 @@ test "a target at the run's last instant is unmet, and has no wait" with scenari
     output = run_command("'10m target 12'").stdout
     expect output.contains("1 given, 0 took effect, 0 overtaken, 1 unmet, longest wait 0.0 s\n")
     expect output.count(", target 18.0 °C\n") == 21 and output.contains("Faults:    0\n")
+  })
+}
+
+test "the totals only speak of targets and straying in a run that's given a target" with scenarios {
+  options = "--loss 100 --duration 1h"
+  with_tool(() => {
+    plain = run_command(options).stdout
+    targeted = run_command("{options} '1h target 12'").stdout
+    for label in ["Targets:", "Astray:"] {
+      expect targeted.contains(label) and not plain.contains(label)
+    }
   })
 }

@@ -9,11 +9,19 @@ import ./tank
 import ./targets { Targets }
 import ./thermostat { Celsius }
 
-pub data Detail { reading_interval: Duration, shows_messages: Bool } where reading_interval > 0s
+// Where the gauge is empty. A run with targets needs the wide one, since they go down to 10 °C.
+const narrow_gauge_floor = 17.0
+const wide_gauge_floor = 2.0
+
+pub data Detail {
+  reading_interval: Duration,
+  shows_messages: Bool,
+  shows_targets: Bool,  // A run that's given no target never mentions one, even the starting one.
+} where reading_interval > 0s
 
 // Returns the lines of the timeline for one event. Most events have none. `in_effect` is the newest
-// target that has taken effect, or none in a run that's given no target, which never mentions one.
-pub fn timeline(now: Time, event: Event, detail: Detail, in_effect: Target? = none) -> Text {
+// target that has taken effect.
+pub fn timeline(now: Time, event: Event, detail: Detail, in_effect: Target) -> Text {
   var lines = List<Text>()
   match event {
     :fault(fault) => lines.push("!! {fault}")
@@ -23,7 +31,7 @@ pub fn timeline(now: Time, event: Event, detail: Detail, in_effect: Target? = no
     }
     :delivery(delivery) => {
       if detail.shows_messages {
-        lines.push("   {message_text(delivery.message, shows_targets: in_effect is not none)}")
+        lines.push("   {message_text(delivery.message, detail.shows_targets)}")
       }
 
       if delivery.effect is some(effect) and effect_text(effect) is some(text) {
@@ -35,7 +43,7 @@ pub fn timeline(now: Time, event: Event, detail: Detail, in_effect: Target? = no
       }
     }
     :reading(reading) => if now.round_down(detail.reading_interval) == now {
-      lines.push(reading_text(reading, in_effect))
+      lines.push(reading_text(reading, in_effect, detail.shows_targets))
     }
     :end => {}
   }
@@ -91,7 +99,7 @@ fn target_suffix(target: Target?) -> Text {
   if target is some(Target { setpoint, .. }) { ", {target_text(setpoint)}" } else { "" }
 }
 
-fn reading_text(reading: Reading, in_effect: Target?) -> Text {
+fn reading_text(reading: Reading, in_effect: Target, shows_targets: Bool) -> Text {
   command = match reading.in_command {
     [] => "nobody in command"
     [id] => "{id.name} in command"
@@ -99,8 +107,12 @@ fn reading_text(reading: Reading, in_effect: Target?) -> Text {
   }
 
   temperature = reading.temperature
-  bar = gauge(temperature, empty_at: if in_effect is none { 17.0 } else { 2.0 })
-  "{temperature.to_fixed(2)} °C {bar} {reading.open_valves} open, {command}{target_suffix(in_effect)}"
+  bar = gauge(
+    temperature,
+    empty_at: if shows_targets { wide_gauge_floor } else { narrow_gauge_floor },
+  )
+  suffix = if shows_targets { target_suffix(in_effect) } else { "" }
+  "{temperature.to_fixed(2)} °C {bar} {reading.open_valves} open, {command}{suffix}"
 }
 
 // Draws a bar, which is full when the beer is about to overheat.
@@ -111,7 +123,7 @@ fn gauge(temperature: Celsius, empty_at: Celsius) -> Text {
   "[{"#".repeat(filled).pad_end(width, '.')}]"
 }
 
-pub fn totals(summary: Summary, traffic: Traffic) -> Text {
+pub fn totals(summary: Summary, traffic: Traffic, shows_targets: Bool) -> Text {
   var text = """
     Faults:    {summary.faults.with_commas()}
     Messages:  {traffic_text(traffic)}
@@ -120,7 +132,7 @@ pub fn totals(summary: Summary, traffic: Traffic) -> Text {
     Gap:       at most {seconds_text(summary.longest_unattended)} with no order obeyed
 
     """
-  if summary.targets.given() > 0 {
+  if shows_targets {
     text.add("Targets:   {targets_text(summary.targets)}\n")
     if summary.straying.worth_reporting() is some(stretch) {
       text.add("Astray:    {stretch_text(stretch)}\n")

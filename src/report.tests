@@ -49,7 +49,8 @@ test "the gap that's printed is the run's longest, rounded up to a tenth of a se
   marks.push(duration)
   gaps = List.filled_by(marks.size - 1, i => marks[i + 1] - marks[i])
   longest = gaps.max() else panic("a run has a start and an end")
-  printed = printed_gap(totals(summary, traffic)) else panic("the totals have no gap")
+  printed =
+    printed_gap(totals(summary, traffic, plan.has_targets())) else panic("the totals have no gap")
   expect longest <= printed < longest + 100ms
 }
 
@@ -84,8 +85,8 @@ fn Record.add(edit self, now: Time, event: Event) {
 }
 
 // The line is there just when it's due, between Targets and Beer.
-fn Record.expect_astray_line(self) {
-  text = totals(@summary, Traffic {})
+fn Record.expect_astray_line(self, shows_targets: Bool) {
+  text = totals(@summary, Traffic {}, shows_targets)
   lines = text.lines()
   if @has_targets and astray_line(@beats) is some(line) {
     expect lines.size == 8 and lines[6] == line
@@ -142,7 +143,7 @@ test "however the beer strays, the totals give the longest stretch of 30 minutes
   }
 
   record.add(now, :end)
-  record.expect_astray_line()
+  record.expect_astray_line(shows_targets: serial > 0)
 }
 
 type Steps = List<(u8, Action)> where it.size <= 12
@@ -159,7 +160,7 @@ test "whatever faults keep the beer from its target, the totals say so" (seed: I
 
   var record = Record {}
   _ = simulation.run(plan, (now, event) => record.add(now, event))
-  record.expect_astray_line()
+  record.expect_astray_line(plan.has_targets())
 }
 
 test "a run that's given no target has no Astray line, however far the beer strays" {
@@ -167,5 +168,5 @@ test "a run that's given no target has no Astray line, however far the beer stra
   plan = Plan { duration: 1h, conditions: Conditions { loss: 100 } }
   _ = simulation.run(plan, (now, event) => record.add(now, event))
   expect astray_line(record.beats) is not none
-  record.expect_astray_line()
+  record.expect_astray_line(plan.has_targets())
 }

@@ -14,6 +14,8 @@ pub data Plan {
   schedule: List<Scheduled> = [],  // In a tie, actions happen in the order given.
 }
 
+pub fn Plan.has_targets(self) -> Bool { @schedule.any(scheduled => scheduled.action is :target(_)) }
+
 pub data Reading { temperature: Celsius, open_valves: Int, in_command: List<ControllerId> }
 
 pub type Event =
