@@ -159,7 +159,9 @@ fn targets_text(targets: Targets) -> Text {
 }
 
 fn stretch_text(stretch: Stretch) -> Text {
-  "over 1 °C from {target_text(stretch.setpoint)}, {clock(stretch.first)} to {clock(stretch.last)}"
+  tolerance = straying.tolerance.text().without_trailing_zeros()
+  "over {tolerance} °C from {target_text(stretch.setpoint)}, "
+    + "{clock(stretch.first)} to {clock(stretch.last)}"
 }
 
 // Rounds up, so that a gap or a wait never looks shorter than it was.

@@ -1,6 +1,9 @@
 // Finds the longest that the beer stayed far from its target.
-import ./protocol { Setpoint, Time }
-import ./thermostat { Celsius }
+import ./protocol { Degrees, Setpoint, Time }
+import ./thermostat { Celsius, threshold }
+
+// Beer that's further than this from its target, either way, is astray.
+pub const tolerance: Degrees = 1
 
 // A shorter stretch may just be the beer on its way to a new target.
 const min_reported = 30m
@@ -36,10 +39,8 @@ pub fn Straying.note_beat(edit self, now: Time, temperature: Celsius, setpoint: 
   @longest = stretch
 }
 
-// It's over 1 °C either way. The limits are added up as decimals, so that each is the float that's
-// nearest to its true value.
 fn is_astray(temperature: Celsius, setpoint: Setpoint) -> Bool {
-  temperature < F64(setpoint - 1) or temperature > F64(setpoint + 1)
+  temperature < threshold(setpoint, -tolerance) or temperature > threshold(setpoint, tolerance)
 }
 
 pub fn Straying.worth_reporting(self) -> Stretch? {

@@ -1,12 +1,17 @@
 // Decides whether the tank needs cooling.
-import ./protocol { Position, Setpoint }
+import ./protocol { Degrees, Position, Setpoint }
 
 pub type Celsius = F64
 
-// The gap between these keeps the valves from chattering. They add whole tenths, so that each is
-// the float that's nearest to its true value.
-pub fn open_above(setpoint: Setpoint) -> Celsius { F64(setpoint.units + 3) / 10.0 }
-fn shut_below(setpoint: Setpoint) -> Celsius { F64(setpoint.units - 3) / 10.0 }
+// How far the beer may be from its target before the valves move. This keeps them from chattering.
+const dead_band: Degrees = 0.3
+
+// The temperature that's `margin` above the setpoint. They're added as decimals, so that the result
+// is the float that's nearest to their true sum.
+pub fn threshold(setpoint: Setpoint, margin: Degrees) -> Celsius { F64(setpoint + margin) }
+
+pub fn open_above(setpoint: Setpoint) -> Celsius { threshold(setpoint, dead_band) }
+fn shut_below(setpoint: Setpoint) -> Celsius { threshold(setpoint, -dead_band) }
 
 pub fn next_position(current: Position, temperature: Celsius, setpoint: Setpoint) -> Position {
   if temperature > open_above(setpoint) { return :open }
