@@ -81,31 +81,14 @@ pub fn Controller.spare(self, now: Time) -> Controller {
 
 // Runs once every beat, and returns the messages to send.
 pub fn Controller.tick(edit self, temperature: Celsius, now: Time) -> List<Message> {
-  // The passing of time never puts it in command.
-  claim @epoch == old @epoch and @is_in_command() == (old self).is_in_command()
-  claim every message in result { @may_send(message) }
-
-  // Once its wait is over, and no sooner, it asks for the next epoch on every beat.
-  claim if (old @role) is :watching(watch) {
-    if now >= watch.asks_from {
-      result is [:request(_, wanted)] and wanted == @epoch + 1
-    } else {
-      result.is_empty()
-    }
-  }
-
-  // In command, it never lets a beat go by without ordering warm beer cooled.
-  claim if @steered_target() is some(target)
-      and temperature > thermostat.open_above(target.setpoint) {
-    every valve: ValveId {
-      any message in result {
-        message is :order(order) and order.to == valve and order.position == :open
-      }
-    }
-  }
-
+  // These two are its contract: how it changes, and just which messages it sends.
   claim @has_ticked(old self, temperature)
   claim every message: Message { result.has(message) == @owes(message, now) }
+
+  // They don't count the messages. Once its wait is over, it sends exactly one request a beat.
+  claim if @role is :watching(watch) and now >= watch.asks_from {
+    result is [:request(_, wanted)] and wanted == @epoch + 1
+  }
 
   match edit @role {
     :watching(watch) => if now >= watch.asks_from { [:request(@unit(), @epoch + 1)] } else { [] }
@@ -119,7 +102,7 @@ pub fn Controller.tick(edit self, temperature: Celsius, now: Time) -> List<Messa
 }
 
 // In command, it has counted a beat and chosen a position that suits the beer. Nothing else
-// changed.
+// changed, so the passing of time never puts it in command.
 pub spec fn Controller.has_ticked(self, before: Controller, temperature: Celsius) -> Bool {
   :commanding(earlier) = before.role else return self == before
   :commanding(command) = @role else return false

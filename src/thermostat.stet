@@ -10,7 +10,7 @@ const dead_band: Degrees = 0.3
 // is the float that's nearest to their true sum.
 pub fn threshold(setpoint: Setpoint, margin: Degrees) -> Celsius { F64(setpoint + margin) }
 
-pub fn open_above(setpoint: Setpoint) -> Celsius { threshold(setpoint, dead_band) }
+fn open_above(setpoint: Setpoint) -> Celsius { threshold(setpoint, dead_band) }
 fn shut_below(setpoint: Setpoint) -> Celsius { threshold(setpoint, -dead_band) }
 
 pub fn next_position(current: Position, temperature: Celsius, setpoint: Setpoint) -> Position {
