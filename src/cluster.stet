@@ -526,21 +526,25 @@ pub spec fn Cluster.reply_to(self, message: Message) -> [Message] {
 fn Cluster.handle(edit self, message: Message, now: Time) -> Effect? {
   proved require @network.history.has(message), @is_running(message.route().1)
 
-  (_, recipient) = message.route()
-  before = if recipient is :controller(id) { copy @controller(id) } else { none }
   match message {
-    :request(from, wanted) => return @handle_request(from, wanted, now)
-    :order(order) => return @handle_order(order, now)
-    :renewal(from, stamp, proposed) => return @handle_renewal(from, stamp, proposed, now)
-    :confirmation(to, _, record) => @controllers[Int(to)].receive_confirmation(record)
-    :vote(to, epoch, record) => @controllers[Int(to.id)].receive_vote(to, epoch, record, now)
-    :denial(to, newest) => @controllers[Int(to)].learn_epoch(newest, now)
-    :heartbeat(from, stamp) => @controllers[Int(from.partner())].receive_heartbeat(stamp, now)
-    :receipt(_, to, newest) => @controllers[Int(to)].receive_receipt(newest, now)
+    :request(from, wanted) => @handle_request(from, wanted, now)
+    :renewal(from, stamp, proposed) => @handle_renewal(from, stamp, proposed, now)
+    :order(order) => @handle_order(order, now)
+    :vote(to, epoch, record) => tell(
+      edit @controllers[Int(to.id)],
+      (edit recipient) => recipient.receive_vote(to, epoch, record, now),
+    )
+    :denial(to, newest) =>
+      tell(edit @controllers[Int(to)], (edit recipient) => recipient.learn_epoch(newest, now))
+    :confirmation(to, _, record) =>
+      tell(edit @controllers[Int(to)], (edit recipient) => recipient.receive_confirmation(record))
+    :heartbeat(from, stamp) => tell(
+      edit @controllers[Int(from.partner())],
+      (edit recipient) => recipient.receive_heartbeat(stamp, now),
+    )
+    :receipt(_, to, newest) =>
+      tell(edit @controllers[Int(to)], (edit recipient) => recipient.receive_receipt(newest, now))
   }
-
-  earlier = try before
-  change_of_command(earlier, @controller(earlier.id))
 }
 
 fn Cluster.handle_request(edit self, from: Unit, wanted: Epoch, now: Time) -> Effect? {
@@ -571,8 +575,11 @@ fn Cluster.handle_renewal(
   }
 
   @witness.renew(stamp, now)
+
+  // Most renewals carry no target, and get no reply.
+  target = proposed else return none
   before = @witness.record
-  if not @witness.heed(stamp.epoch, try proposed) { return none }
+  if not @witness.heed(stamp.epoch, target) { return none }
   @network.send(:confirmation(from, stamp.epoch, @witness.record), now)
   if @witness.record != before { :recorded(@witness.record) } else { none }
 }
@@ -585,7 +592,14 @@ fn Cluster.handle_order(edit self, order: Order, now: Time) -> Effect {
   :judged(order, verdict)
 }
 
-fn change_of_command(before: Controller, after: Controller) -> Effect? {
+// Lets a controller receive a message, and returns what came of it.
+fn tell(edit controller: Controller, receive: fn(edit Controller)) -> Effect? {
+  before = copy controller
+  receive(edit controller)
+  change_of_command_or_target(before, controller)
+}
+
+fn change_of_command_or_target(before: Controller, after: Controller) -> Effect? {
   if after.steered_target() is some(target) {
     if after.epoch != before.epoch { return :took_command(after.id, after.epoch, target) }
     return if before.steered_target() != target { :steered(after.id, target) } else { none }
