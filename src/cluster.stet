@@ -3,7 +3,7 @@
 //
 // A node handles a message in one step, as if it wrote its disk and only then replied. A crash
 // between the two is the same as a lost reply and then a crash.
-part cluster/promises, cluster/specs
+part cluster/promises, cluster/specs, proofs/cluster
 
 import random
 import ./controller { Controller, Watch }

@@ -19,8 +19,7 @@ pub type Cluster {
   pub readonly fittings: ProofOnly<[Fitting; 2]> = proof_only([Fitting {}; 2]),
   down: Set<Node> = Set(),
 }
-  claim @controllers[0].id == :primary and @controllers[1].id == :standby
-
+  // ---- Votes and epochs
   // A controller is only in command of an epoch that the witness voted to that very unit.
   claim every controller in @controllers {
     if controller.is_in_command() {
@@ -40,52 +39,31 @@ pub type Cluster {
     every b in @network.history { not is_double_vote(a, b) }
   }
 
-  // The witness's disk accounts for every vote, which is what keeps the next one from clashing.
-  claim every message in @network.history {
-    if message is :vote(to, epoch, _) {
-      epoch < @witness.term.epoch or @witness.term == Term { epoch, holder: to }
-    }
-  }
-
-  // Nobody gets ahead of the witness, so no valve is ever locked against the next epoch it grants.
-  claim every controller in @controllers { controller.epoch <= @witness.term.epoch }
+  // No valve is ever locked against the next epoch that the witness grants.
   claim every valve in @valves { valve.newest.epoch <= @witness.term.epoch }
-  claim every message in @network.history { epoch_told(message) <= @witness.term.epoch }
 
-  // A commander's next order is news to every valve that hasn't seen a newer epoch. That's so
-  // because a valve only knows beats that were sent, and a controller never uses a beat twice.
-  claim every valve in @valves {
-    valve.newest == Stamp {} or any message in @network.history {
-      message is :order(order) and order.stamp == valve.newest
+  // Nothing, not even a crash, sets the witness or a valve back to an older epoch.
+  claim every method {
+    @witness.term.epoch >= old @witness.term.epoch
+      and @valves[0].newest.epoch >= old @valves[0].newest.epoch
+      and @valves[1].newest.epoch >= old @valves[1].newest.epoch
+  }
+
+  // A commander that stays up only gives up its epoch once the witness has granted a newer one.
+  claim every pub method except [crash, restart, replace] {
+    every id: ControllerId {
+      before = (old self).controller(id)
+      if before.is_in_command() and before.epoch == old @witness.term.epoch {
+        @controller(id).is_in_command() and @controller(id).epoch == before.epoch
+      }
     }
   }
 
-  claim every message in @network.history {
-    if message is :order(order) and order.stamp.epoch > @fittings[Int(order.from)].epoch {
-      @controllers[Int(order.from)].has_reached(order.stamp)
-    }
-  }
+  // ---- Spares
 
   // A spare doesn't know which beats were used, so it never commands an epoch from before its time.
   claim every controller in @controllers {
     if controller.is_in_command() { controller.epoch > @fittings[Int(controller.id)].epoch }
-  }
-
-  // That's so because nothing names a unit before it's fitted.
-  claim every fitting in @fittings {
-    fitting.epoch <= @witness.term.epoch and fitting.next_serial <= @setpoints.size
-  }
-
-  claim every message in @network.history {
-    match message {
-      :request(from, _) => from.number <= @controllers[Int(from.id)].number
-      :vote(to, epoch, _) => is_in_its_time(to, epoch, @controllers, @fittings)
-      else => true
-    }
-  }
-
-  claim if @witness.term.holder is some(holder) {
-    is_in_its_time(holder, @witness.term.epoch, @controllers, @fittings)
   }
 
   // A spare only ever saves, or offers the witness, a target that was given after it was fitted.
@@ -107,6 +85,8 @@ pub type Cluster {
     @fittings == old @fittings
       and every id: ControllerId { @controller(id).unit() == (old self).controller(id).unit() }
   }
+
+  // ---- Targets
 
   // Every target that a node holds, or that was ever sent, is the starting one or the brewer's.
   claim @setpoints.first() == starting_target.setpoint and is_given(@setpoints, @witness.record)
@@ -139,19 +119,6 @@ pub type Cluster {
     every b in @network.history { not is_step_back(a, b) }
   }
 
-  claim every message in @network.history {
-    if message is :order(order) { @controllers[Int(order.from)].has_kept_up_with(order) }
-  }
-
-  // A confirmation never comes from a later epoch than its recipient commands, or next will.
-  claim every message in @network.history {
-    match message {
-      :renewal(id, Stamp { epoch, .. }, _) | :confirmation(id, epoch, _) =>
-        epoch <= max(@controllers[Int(id)].epoch, @fittings[Int(id)].epoch)
-      else => true
-    }
-  }
-
   // Only the brewer's panel gives a target, or changes the one that a unit has saved.
   claim every pub method except [give_target, replace] {
     @setpoints == old @setpoints and every id: ControllerId {
@@ -159,48 +126,10 @@ pub type Cluster {
     }
   }
 
-  // Nothing sets the record back, and a later moment's history has all of an earlier one's.
+  // Nothing sets the witness's record back.
   claim every pub method { @witness.record.serial >= old @witness.record.serial }
-  claim every pub method {
-    every message in old @network.history { @network.history.has(message) }
-  }
 
-  // Nobody has asked for more than the next epoch, so a grant makes every earlier request stale.
-  claim every message in @network.history {
-    if message is :request(_, wanted) { wanted <= @witness.term.epoch + 1 }
-  }
-
-  // A superseded commander's name never has the newest epoch, so the witness always tells it.
-  // That's so because nobody asks for an epoch under a commander's name.
-  claim if @witness.term.holder is some(Unit { id, .. }) {
-    could_have_asked(@controllers[Int(id)], @fittings[Int(id)], @witness.term.epoch)
-  }
-
-  claim every message in @network.history {
-    if message is :request(Unit { id, .. }, wanted) {
-      could_have_asked(@controllers[Int(id)], @fittings[Int(id)], wanted)
-    }
-  }
-
-  // A commander never counts a beat as answered unless a valve has got at least that far.
-  claim every controller in @controllers {
-    if controller.role is :commanding(command) and command.answered_beat > 0 {
-      any valve in @valves {
-        not Stamp { epoch: controller.epoch, beat: command.answered_beat }.is_after(valve.newest)
-      }
-    }
-  }
-
-  claim every message in @network.history {
-    if message is :receipt(from, _, stamp) { not stamp.is_after(@valves[Int(from)].newest) }
-  }
-
-  // Nothing, not even a crash, sets the witness or a valve back to an older epoch.
-  claim every method {
-    @witness.term.epoch >= old @witness.term.epoch
-      and @valves[0].newest.epoch >= old @valves[0].newest.epoch
-      and @valves[1].newest.epoch >= old @valves[1].newest.epoch
-  }
+  // ---- Nodes that are down
 
   // A controller that's down isn't in command, and a valve that's down is shut.
   claim every id: ControllerId {
@@ -222,21 +151,30 @@ pub type Cluster {
     every message in @network.sent_since(old @network) { @is_running(message.route().0) }
   }
 
-  // A commander that stays up only gives up its epoch once the witness has granted a newer one.
-  claim every pub method except [crash, restart, replace] {
-    every id: ControllerId {
-      before = (old self).controller(id)
-      if before.is_in_command() and before.epoch == old @witness.term.epoch {
-        @controller(id).is_in_command() and @controller(id).epoch == before.epoch
-      }
-    }
-  }
+  // ---- Waits
 
   // Only a message, or its own restart or swap, can put off a node's wait. `deliver` says which
   // messages do.
   claim every pub method except [crash, restart, replace, deliver] {
     @witness == old @witness
       and every id: ControllerId { @controller(id).keeps_wait((old self).controller(id)) }
+  }
+
+  // ---- Lemmas
+
+  // These are only here to hold up the promises, as proofs/cluster.stet explains.
+  claim @controllers[0].id == :primary and @controllers[1].id == :standby
+  claim @witness_accounts_for_votes()
+  claim @nobody_is_ahead_of_the_witness()
+  claim @no_commander_has_asked_again()
+  claim @no_beat_is_used_twice()
+  claim @answers_come_from_valves()
+  claim @no_unit_is_named_early()
+  claim @commanders_keep_up_with_targets()
+
+  // A later moment's history has all of an earlier one's, so a proof can compare the two.
+  claim every pub method {
+    every message in old @network.history { @network.history.has(message) }
   }
 
 spec fn has_vote(history: [Message], id: ControllerId, epoch: Epoch) -> Bool {
@@ -247,27 +185,6 @@ spec fn has_vote(history: [Message], id: ControllerId, epoch: Epoch) -> Bool {
 
 spec fn is_double_vote(a: Message, b: Message) -> Bool {
   a is :vote(one, first, _) and b is :vote(other, second, _) and first == second and one != other
-}
-
-// The unit is an earlier one, or it's the present one and the epoch was granted since it was
-// fitted.
-spec fn is_in_its_time(
-  unit: Unit,
-  epoch: Epoch,
-  controllers: [Controller; 2],
-  fittings: [Fitting; 2],
-) -> Bool {
-  present = controllers[Int(unit.id)].number
-  unit.number < present or (unit.number == present and epoch > fittings[Int(unit.id)].epoch)
-}
-
-// The controller, or an earlier unit with its name, could have asked for the epoch by now.
-spec fn could_have_asked(controller: Controller, fitting: Fitting, epoch: Epoch) -> Bool {
-  if controller.is_in_command() {
-    epoch <= controller.epoch
-  } else {
-    epoch <= max(controller.epoch, fitting.epoch) + 1
-  }
 }
 
 // The epoch that a message says has been granted.
@@ -308,8 +225,9 @@ spec fn is_step_back(a: Message, b: Message) -> Bool {
     and later.target.serial < earlier.target.serial
 }
 
-// The harm that all this prevents: the two controllers never share an epoch, so a valve can always
-// tell which of them has been superseded.
+// ---- The harm that the promises prevent
+
+// The two controllers never share an epoch, so a valve can always tell which is superseded.
 pub proof fn no_epoch_has_two_commanders(cluster: Cluster, a: Order, b: Order) {
   require cluster.network.history.has(:order(a)), cluster.network.history.has(:order(b))
 
