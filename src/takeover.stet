@@ -6,13 +6,13 @@ part proofs/takeover
 
 import ./cluster { Cluster, no_valve_is_ahead_of_its_commander }
 import ./protocol {
-  ControllerId, Message, Node, Order, Stamp, Target, Time, ValveId, beat_interval,
+  ControllerId, Message, Node, Order, Stamp, Target, Time, ValveId, beat_interval, silence_limit,
 }
 import ./thermostat { Celsius }
 
 // Runs one beat for each temperature, the first at `start`. The cluster may have had any past, so
-// long as its old messages have all arrived. A wait that began by `start` ends within 5 s of it.
-// Returns what the survivor steered to as the last beat began.
+// long as its old messages have all arrived. A wait that began by `start` ends within
+// `silence_limit` of it. Returns what the survivor steered to as the last beat began.
 pub fn run_beats(
   edit cluster: Cluster,
   survivor: ControllerId,
@@ -20,9 +20,10 @@ pub fn run_beats(
   beer: [Celsius],
 ) -> Target? {
   proved require is_sole_survivor(cluster, survivor), cluster.network.is_quiet()
-  proved require cluster.waits_end_by(start + 5s)
+  proved require cluster.waits_end_by(start + silence_limit)
 
-  // On the ninth beat, and on every one after it, both valves do as the survivor says.
+  // On the ninth beat, and on every one after it, both valves do as the survivor says. That's
+  // the one after `vote_beat`, written as a number so that a longer wait can't stretch the promise.
   claim if beer.size >= 9 { is_obeyed(cluster, survivor, beer[beer.size - 1], result) }
 
   // By then it commands the newest epoch, so no target has taken effect behind its back.
@@ -31,9 +32,10 @@ pub fn run_beats(
   var now = start, steered: Target? = none
   for beat, temperature in beer {
     invariant is_sole_survivor(cluster, survivor) and cluster.network.is_quiet()
-    invariant now >= start + 1s * min(beat, 7) and (beat > 1 or now == start + 1s * beat)
+    invariant now >= start + beat_interval * min(beat, vote_beat)
+      and (beat > 1 or now == start + beat_interval * beat)
     invariant has_the_say(cluster, survivor) or is_on_course(cluster, survivor, start, beat)
-    invariant if beat >= 9 { is_obeyed(cluster, survivor, beer[beat - 1], steered) }
+    invariant if beat - 1 > vote_beat { is_obeyed(cluster, survivor, beer[beat - 1], steered) }
 
     steered = cluster.controller(survivor).steered_target()
     run_beat(edit cluster, survivor, temperature, now)

@@ -3,22 +3,33 @@ part of takeover
 
 // ---- From beat to beat
 
+// A commander that steps down during a beat asks for an epoch within this time of the beat's start.
+const step_down_wait = beat_interval + silence_limit
+
+// Counting from 0, the survivor has heard of the newest epoch by the end of this beat. At the
+// slowest, a valve refuses it on beat 0, and after its wait the witness denies its first request.
+const catch_up_beat = step_down_wait / beat_interval
+
+// It gets the vote on the next. So does one that's obeyed on beat 0 and denied a renewal on beat 1,
+// since that starts its wait a beat later, but already knows the newest epoch.
+const vote_beat = catch_up_beat + 1
+
 // It's in command of the newest epoch.
 spec fn has_the_say(cluster: Cluster, id: ControllerId) -> Bool {
   cluster.controller(id).is_in_command() and is_up_to_date(cluster, id)
 }
 
-// Counting from 0, the two slowest ways both get the vote on beat 7. One is to be refused on beat
-// 0, wait until beat 6, and learn the newest epoch from a denial. The other is to be obeyed on beat
-// 0, and learn that epoch as its renewal is denied on beat 1.
+// As this beat begins, it's still in time to get the vote by `vote_beat`.
 spec fn is_on_course(cluster: Cluster, id: ControllerId, start: Time, beat: Int) -> Bool {
-  if beat == 0 { return cluster.waits_end_by(start + 5s) }
+  if beat == 0 { return cluster.waits_end_by(start + silence_limit) }
   if cluster.controller(id).is_in_command() {
-    beat == 1 and cluster.controller(id).is_answered() and cluster.waits_end_by(start + 5s)
+    beat == 1
+      and cluster.controller(id).is_answered()
+      and cluster.waits_end_by(start + silence_limit)
   } else if is_up_to_date(cluster, id) {
-    beat <= 7 and cluster.waits_end_by(start + 7s)
+    beat <= vote_beat and cluster.waits_end_by(start + beat_interval * vote_beat)
   } else {
-    beat <= 6 and cluster.waits_end_by(start + 6s)
+    beat <= catch_up_beat and cluster.waits_end_by(start + beat_interval * catch_up_beat)
   }
 }
 
@@ -43,9 +54,9 @@ fn run_beat(edit cluster: Cluster, id: ControllerId, temperature: Celsius, now: 
   claim if (old cluster).controller(id).is_in_command() and not has_the_say(old cluster, id) {
     cluster.witness == (old cluster).witness
       and if (old cluster).controller(id).is_answered() {
-        has_stepped_down(cluster, id, now + 6s) and is_up_to_date(cluster, id)
+        has_stepped_down(cluster, id, now + step_down_wait) and is_up_to_date(cluster, id)
       } else {
-        has_stepped_down(cluster, id, now + 6s)
+        has_stepped_down(cluster, id, now + step_down_wait)
           or (cluster.controller(id).is_answered() and not is_up_to_date(cluster, id))
       }
   }
@@ -132,7 +143,7 @@ spec fn is_delivery(before: Cluster, after: Cluster, id: ControllerId, at: Time)
     and (next is :heartbeat(_, _) or after.controller(id).keeps_wait(before.controller(id)))
     and (not before.controller(id).is_in_command()
       or after.controller(id).is_in_command()
-      or has_stepped_down(after, id, at + 5s))
+      or has_stepped_down(after, id, at + silence_limit))
     and every message: Message {
       if after.network.is_in_flight(message) {
         before.network.is_in_flight(message) or reply == [message]
@@ -182,7 +193,7 @@ proof fn beat_goes_on(
 ) {
   require is_sole_survivor(previous, id),
     is_delivery(previous, cluster, id, at),
-    now <= at <= now + 1s
+    now <= at <= now + beat_interval
   require previous.controller(id).unit() == before.controller(id).unit()
   require is_under_way(previous, before, id, temperature, now)
 
@@ -243,7 +254,7 @@ spec fn is_stepping_down(cluster: Cluster, before: Cluster, id: ControllerId, no
       cluster.controller(id).epoch == epoch
         and (cluster.controller(id).is_answered() or will_be_answered(cluster, id))
     } else {
-      has_stepped_down(cluster, id, now + 6s)
+      has_stepped_down(cluster, id, now + step_down_wait)
     })
     and (not before.controller(id).is_answered()
       or is_up_to_date(cluster, id)
