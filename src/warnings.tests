@@ -48,3 +48,20 @@ test "restarting a cut-off commander overheats the beer if its partner can't tak
     expect run_command("{blocked_target} {trouble} '5m mend primary witness'").exit_code == 0
   })
 }
+
+test "a witness that keeps rebooting within 5 seconds blocks a takeover" with scenarios {
+  reboots = List.filled_by(135, i => "'{60 + 4 * i}s restart witness'").join(" ")
+  with_tool(() => {
+    outcome = run_command("{calm} '1m crash primary' {reboots}")
+    expect outcome.exit_code == 1 and not outcome.stdout.contains("standby takes command")
+  })
+}
+
+test "a swap sets off an old unmet target, unless a newer one was given first" with scenarios {
+  options = "{calm} --duration 20m '1m crash primary' '61s target 10' '61s crash standby' "
+    + "'62s restart primary' '2m restart standby' '10m replace primary'"
+  with_tool(() => {
+    expect run_command(options).stdout.contains("steers to 10.0 °C")
+    expect not run_command("{options} '9m target 18'").stdout.contains("steers to 10.0 °C")
+  })
+}
