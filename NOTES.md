@@ -29,6 +29,8 @@ None.
 ## Other rules
 ### Command
 - Nodes don't lie, and the network doesn't alter messages.
+- A controller's disk has the newest epoch that it knows of, and its saved target. The witness's has the
+  newest epoch, the unit that holds it and the recorded target.
 - At the start, the primary asks for epoch 1 at once, and the standby waits. Otherwise the two are
   alike, so the primary doesn't take command back when it returns.
 - A controller that restarts never resumes its epoch. Like a spare, even one that's the primary at 0s,
@@ -52,6 +54,7 @@ None.
   but that unit's vote only tells it of the epoch, and it's denied if it asks for that epoch.
 
 ### Valves and the tank
+- A valve only obeys an order that's newer than the last it obeyed, whose epoch and beat are on its disk.
 - The valves are ordered open above the steered target plus 0.3 °C, and shut below it minus 0.3 °C.
   Each controller reads the true temperature from its own probe.
 - A valve shuts when it crashes or restarts, and after 30 s with no new order, so that one that's cut
@@ -60,8 +63,8 @@ None.
 ### Targets
 - Of two targets, the one that happens later is newer, even with the same value. The starting 18.0 is
   older than all, and a target of 18.0 that the brewer gives is like any other.
-- The brewer's panel is wired to both controllers, apart from the network, and a saved target outlives
-  a crash. A target is reported as missed only if both are down, and not if it's lost in a swap.
+- The brewer's panel is wired to both controllers, apart from the network. A target is reported as
+  missed only if both are down, and not if it's lost in a swap.
 - A commander's renewals carry its saved target while that's newer than the one it steers to. It steers
   to a confirmed target that's newer than its present one. Other controllers ignore confirmations.
 - Every vote carries the witness's record, and a controller that takes command steers to that. The

@@ -161,8 +161,9 @@ The fourth proof has these limits:
   within two beats, whether or not its partner is running. This proof also has a loop of its own.
 
 ### The smaller steps
-- Each beat and each message that arrives sends just what the nodes' rules call for. That takes a saved
-  target to the witness and back, and tells a superseded commander of the newer epoch.
+- On each beat, and as each message reaches it, a running node acts and sends just what its rules call
+  for. That includes passing on, recording and confirming a target, and denying an old epoch's renewal.
+- A new epoch is never too old for a valve, and a valve never takes a new order for a repeat.
 - A commander stops its heartbeats and renewals just when no valve has answered its last few beats.
 - Apart from a restart or a swap, only a new heartbeat starts a controller's wait over, and only a new
   renewal or a new epoch starts the witness's over.
@@ -175,9 +176,9 @@ The fourth proof has these limits:
   arrival. Both valves then obey the survivor's every beat, for the ten minutes that the run goes on.
 - **On a network that stays bad, it needs under a minute** and lasts. That's with 20% of messages lost
   and 10% delayed by up to 10 s, on each of 200 seeds.
-- **A target takes effect within 3 s, and a superseded commander steps down within 3 s,** if nothing is
-  lost or delayed and the commander is in touch with the witness and a valve. A superseded survivor's
-  orders are for the target in effect within the takeover's 10 s. These are tried after generated faults.
+- **Within 3 s, a commander steers to its saved target, or steps down if it's superseded.** That's if
+  nothing is lost or delayed, and it's in touch with the witness and a valve. A superseded survivor's
+  orders are for the target in effect within the takeover's 10 s. All are tried after generated faults.
 - **The beer stays cool.** In the generated takeovers at 18 °C, it warms by no more than it could in the
   time allowed. At any target it settles within 0.4 °C after a takeover with nothing lost or delayed. It
   doesn't overheat on those 200 seeds, or in a simulated month of `--chaos`.
