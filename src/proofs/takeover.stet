@@ -75,9 +75,7 @@ fn run_beat(edit cluster: Cluster, id: ControllerId, temperature: Celsius, now: 
   cluster.tick(temperature, now)
   proof beat_begins(before, cluster, id, temperature, now)
   while cluster.network.next_arrival() is some(arrives) {
-    invariant is_sole_survivor(cluster, id)
-    invariant cluster.controller(id.partner()) == before.controller(id.partner())
-    invariant cluster.controller(id).unit() == before.controller(id).unit()
+    invariant is_sole_survivor(cluster, id)  // No delivery cuts a link or stops a node.
     invariant is_under_way(cluster, before, id, temperature, now)
 
     spec previous = cluster
@@ -173,8 +171,8 @@ proof fn beat_begins(
 
   claim is_under_way(cluster, before, id, temperature, now)
 
-  no_valve_is_ahead_of_its_commander(before, id, :upper)
-  no_valve_is_ahead_of_its_commander(before, id, :lower)
+  no_valve_is_ahead_of_its_commander(before, id, :upper)  // It won't take the order for a repeat.
+  no_valve_is_ahead_of_its_commander(before, id, :lower)  // Nor will this one.
   if before.controller(id).is_answered() and cluster.controller(id).latest_stamp() is some(stamp) {
     prove cluster.network.is_in_flight(
       :renewal(id, stamp, cluster.controller(id).unconfirmed_target())
